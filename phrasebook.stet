@@ -1,0 +1,1 @@
+// Checks translators' templates, and fills them in.
