@@ -1,0 +1,91 @@
+// Numbers as a reader sees them. They're kept as decimal digits, since 1 and 1.0 can take different
+// wording, and so that no number is too large or is changed by a conversion to binary.
+
+pub type Digit = u8 where it <= 9
+
+// `whole` has at least one digit, and no zeros in front. Zero is never negative.
+pub type Number {
+  pub readonly is_negative: Bool,
+  pub readonly whole: List<Digit>,
+  pub readonly fraction: List<Digit>,
+}
+
+// How many decimals are shown. Zeros at the end are dropped, down to `min`.
+pub data Decimals { min: u8, max: u8 }
+
+// Reads digits with an optional minus sign and decimal point, as in "-12.50".
+pub fn Number.parse(text: Str) -> Number? {
+  (whole, fraction) = text.trim_prefix("-").cut('.')
+  fraction_digits = if fraction is some(written) { try parse_digits(written) } else { [] }
+  normalized(text.starts_with("-"), try parse_digits(whole), fraction_digits)
+}
+
+// Returns the number that's displayed for this one. A half rounds away from zero.
+pub fn Number.rounded(self, decimals: Decimals) -> Number {
+  claim result.fraction.size >= decimals.min
+  claim result.fraction.size <= max(decimals.min, decimals.max)
+
+  var whole = @whole, fraction = copy @fraction.first_items(decimals.max)
+  if @fraction.get(decimals.max) is some(next) and next >= 5 {
+    if increment(edit fraction) and increment(edit whole) { whole.insert(0, 1) }
+  }
+
+  fraction.truncate(without_trailing_zeros(fraction).size)
+  fraction.grow_to(decimals.min, 0)
+  normalized(@is_negative, whole, fraction)
+}
+
+Number is Shown {
+  // Writes the number as `parse` reads it.
+  fn text(self) -> Text {
+    var text: Text = if @is_negative { "-" } else { "" }
+    add_digits(edit text, @whole)
+    if not @fraction.is_empty() { text.push('.') }
+    add_digits(edit text, @fraction)
+    text
+  }
+}
+
+pub fn add_digits(edit text: Text, digits: [Digit]) {
+  for digit in digits { text.push('0' + digit) }
+}
+
+pub fn without_trailing_zeros(digits: [Digit]) -> [Digit] {
+  last = digits.find_last_where(digit => digit != 0) else return []
+  digits[..last + 1]
+}
+
+fn parse_digits(text: Str) -> List<Digit>? {
+  if text.is_empty() { return none }
+
+  var digits = List<Digit>()
+  for byte in text.bytes {
+    if not byte.is_digit() { return none }
+    digits.push(byte - '0')
+  }
+
+  digits
+}
+
+fn normalized(is_negative: Bool, take whole: List<Digit>, take fraction: List<Digit>) -> Number {
+  if whole.find_where(digit => digit != 0) is some(first) {
+    whole.remove_range(0, first)
+    return Number { is_negative, whole, fraction }
+  }
+
+  Number { is_negative: is_negative and fraction.any(digit => digit != 0), whole: [0], fraction }
+}
+
+// Adds one to the last digit, and returns whether that carries out of the first.
+fn increment(edit digits: [Digit]) -> Bool {
+  for at in reverse 0..digits.size {
+    if digits[at] < 9 {
+      digits[at] += 1
+      return false
+    }
+
+    digits[at] = 0
+  }
+
+  true
+}
