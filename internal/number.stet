@@ -46,11 +46,14 @@ Number is Shown {
   }
 }
 
-pub fn add_digits(edit text: Text, digits: [Digit]) {
+fn add_digits(edit text: Text, digits: [Digit]) {
   for digit in digits { text.push('0' + digit) }
 }
 
 pub fn without_trailing_zeros(digits: [Digit]) -> [Digit] {
+  claim result.size <= digits.size and result == digits[..result.size]
+  claim result.last() != 0 and every digit in digits[result.size..] { digit == 0 }
+
   last = digits.find_last_where(digit => digit != 0) else return []
   digits[..last + 1]
 }
