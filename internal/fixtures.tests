@@ -1,0 +1,52 @@
+// Languages for the tests.
+
+import ./language { Definition, PluralRule }
+import ./number { Number }
+import ./style { NumberStyle }
+
+pub const english = Definition {
+  tag: "en",
+  plural_rules: [PluralRule { form: "one", condition: "i = 1 and v = 0" }],
+  genders: ["female", "male"],
+  style: NumberStyle {
+    decimal_separator: ".",
+    group_separator: ",",
+    group_sizes: [3],
+    min_digits_to_group: 0,
+    minus_sign: "-",
+  },
+}
+
+// An invented language, whose rules overlap and look at last digits and decimals.
+pub const zorvan = Definition {
+  tag: "zv",
+  plural_rules: [
+    PluralRule { form: "part", condition: "f != 0" },
+    PluralRule { form: "lone", condition: "v = 0 and i % 10 = 1 and i % 100 != 11" },
+    PluralRule { form: "few", condition: "n % 10 = 1..4" },
+  ],
+  genders: ["female", "male", "elder"],
+  style: NumberStyle {
+    decimal_separator: ",",
+    group_separator: "'",
+    group_sizes: [3, 2],
+    min_digits_to_group: 5,
+    minus_sign: "−",
+  },
+}
+
+// An invented language with no plurals, genders or digit grouping.
+pub const mimi = Definition {
+  tag: "mm",
+  plural_rules: [],
+  genders: [],
+  style: NumberStyle {
+    decimal_separator: "·",
+    group_separator: "",
+    group_sizes: [],
+    min_digits_to_group: 0,
+    minus_sign: "~",
+  },
+}
+
+pub fn number(text: Str) -> Number { Number.parse(text) else panic("not a number") }
