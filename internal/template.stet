@@ -1,0 +1,159 @@
+// The syntax of templates, as in
+// `{actor} added {count: =0 {nothing} one {a photo} other {photos}}`.
+
+import scan
+import unicode
+import ./number { Number }
+
+pub type Part = text(Text) | value(Reference) | choice(Choice)
+
+// Each `at` is an offset in the template's bytes.
+pub data Reference { name: Text, at: Size }
+pub data Choice { name: Text, at: Size, wordings: List<Wording> }
+pub data Wording { labels: List<Label>, at: Size, parts: List<Part> }
+pub type Label = form(Text) | exact(Number)
+
+// The explanation is for a translator, so it says what to write.
+pub data Mistake { at: Size, explanation: Text }
+
+// Templates are walked by recursion, on the caller's stack.
+const max_nesting = 32
+
+Label is Shown {
+  fn text(self) -> Text {
+    match self {
+      :form(form) => form
+      :exact(number) => "={number}"
+    }
+  }
+}
+
+// Stops at the first mistake, since what follows a misplaced brace can only be guessed at.
+pub fn parse(source: Str) -> List<Part> fails Mistake {
+  var input = scan.new(source)
+  parts = parse_parts(edit input, max_nesting)
+  if not input.is_at_end() {
+    refuse(input.offset(), `This } has no { before it. Remove it, or write \} to show a brace.`)
+  }
+
+  parts
+}
+
+const special = ascii_set(`{}\`)
+
+// Reads up to a } or the end. `room` is how many more choices may be put inside one another.
+fn parse_parts(edit input: scan.Scanner, room: Size) -> List<Part> fails Mistake {
+  var parts = List<Part>()
+  loop {
+    text = parse_text(edit input)
+    if not text.is_empty() { parts.push(:text(text)) }
+
+    at = input.offset()
+    if not input.eat("\{") { return parts }
+    parts.push(parse_braces(edit input, at, room))
+  }
+}
+
+fn parse_text(edit input: scan.Scanner) -> Text fails Mistake {
+  var text = ""
+  loop {
+    text.add(input.eat_until_one_of(special))
+
+    at = input.offset()
+    if not input.eat(`\`) { return text }
+    if input.next() is some(escaped) and escaped is '{' | '}' | '\\' {
+      text.push_char(escaped)
+    } else {
+      refuse(at, `A backslash can only come before {, } or \. To show one, write \\.`)
+    }
+  }
+}
+
+// Reads a value or a choice, after the { that's at `at`.
+fn parse_braces(edit input: scan.Scanner, at: Size, room: Size) -> Part fails Mistake {
+  name = parse_word(edit input)
+  if name.is_empty() {
+    refuse(at, `A value's name has to follow this {. To show a brace, write \{.`)
+  }
+
+  if input.eat("}") { return :value(Reference { name, at }) }
+  if not input.eat(":") {
+    refuse(at, "After \{{name}, write } to show the value, or a colon to choose wording by it.")
+  }
+
+  if room == 0 {
+    refuse(at, "At most {max_nesting} choices can be inside one another.")
+  }
+
+  var wordings = List<Wording>()
+  loop {
+    skip_spaces(edit input)
+    if input.eat("}") { return :choice(Choice { name, at, wordings }) }
+    if input.is_at_end() {
+      refuse(
+        at,
+        "This choice isn't closed. It needs a } after each wording, and one more to end it.",
+      )
+    }
+
+    wordings.push(parse_wording(edit input, room - 1))
+    skip_spaces(edit input)
+    _ = input.eat(",")
+  }
+}
+
+fn parse_wording(edit input: scan.Scanner, room: Size) -> Wording fails Mistake {
+  at = input.offset()
+  var label = parse_label(edit input), labels = List<Label>()
+  while input.eat(",") { labels.push(replace(edit label, parse_label(edit input))) }
+
+  brace_at = input.offset()
+  if not input.eat("\{") {
+    refuse(
+      at,
+      "\"{label}\" needs its wording in braces, as in {label} \{…}. "
+        + "If the choice should have ended before here, add a }.",
+    )
+  }
+
+  parts = parse_parts(edit input, room)
+  if not input.eat("}") {
+    refuse(brace_at, "The wording for \"{label}\" needs a } at its end.")
+  }
+
+  Wording { labels: labels + [label], at, parts }
+}
+
+fn parse_label(edit input: scan.Scanner) -> Label fails Mistake {
+  skip_spaces(edit input)
+  at = input.offset()
+  if input.eat("=") {
+    number = Number.parse(parse_word(edit input)) else {
+      refuse(at, "After =, write a number in plain digits, as in =0 or =1.5.")
+    }
+
+    return :exact(number)
+  }
+
+  form = parse_word(edit input)
+  if form.is_empty() {
+    refuse(at, "A form's name is missing here. Put one before each wording, as in other \{…}.")
+  }
+
+  :form(form)
+}
+
+// Accepts more than a name can have in it, so that a wrong name is reported whole.
+fn parse_word(edit input: scan.Scanner) -> Text {
+  skip_spaces(edit input)
+  word: Text = input.eat_chars_while(c => not is_space(c) and c is not '{' | '}' | ':' | ',' | '=')
+  skip_spaces(edit input)
+  word
+}
+
+fn skip_spaces(edit input: scan.Scanner) { _ = input.eat_chars_while(is_space) }
+
+// Translators' editors add no-break spaces and invisible direction marks around punctuation.
+pub fn is_space(c: Char) -> Bool { c.is_space() or unicode.is_default_ignorable(c) }
+
+fn refuse(at: Size, explanation: Str) -> never fails Mistake { fail Mistake { at, explanation } }
