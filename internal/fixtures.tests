@@ -1,7 +1,8 @@
-// Languages for the tests.
+// Languages and values for the tests.
 
 import ./language { Definition, PluralRule }
-import ./number { Number }
+import ./number { Number, Decimals }
+import ./parameter { Parameters }
 import ./style { NumberStyle }
 
 pub const english = Definition {
@@ -48,5 +49,12 @@ pub const mimi = Definition {
     minus_sign: "~",
   },
 }
+
+pub const parameters: Parameters = Map.of_pairs([
+  ("who", :person),
+  ("album", :text),
+  ("n", :number(Decimals { min: 0, max: 0 })),
+  ("km", :number(Decimals { min: 1, max: 2 })),
+])
 
 pub fn number(text: Str) -> Number { Number.parse(text) else panic("not a number") }

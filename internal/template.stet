@@ -19,6 +19,10 @@ pub data Mistake { at: Size, explanation: Text }
 // Templates are walked by recursion, on the caller's stack.
 const max_nesting = 32
 
+pub fn Wording.has_form(self, form: Str) -> Bool {
+  @labels.any(label => label is :form(name) and name == form)
+}
+
 Label is Shown {
   fn text(self) -> Text {
     match self {

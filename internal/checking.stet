@@ -1,0 +1,148 @@
+// Finds the mistakes that keep a template from being used.
+
+import ./language { Language }
+import ./parameter { Kind, Parameters }
+import ./phrases { quoted_list }
+import ./template { Part, Choice, Label, Mistake, is_space }
+
+// A complete template has wording for whatever values it's given.
+pub spec fn is_complete(parts: [Part], parameters: Parameters, language: Language) -> Bool {
+  every part in parts {
+    match part {
+      :text(_) => true
+      :value(reference) => parameters.has(reference.name)
+      :choice(choice) => parameters.get(choice.name) is some(kind)
+        and has_every_form(choice, kind, language)
+        and every wording in choice.wordings { is_complete(wording.parts, parameters, language) }
+    }
+  }
+}
+
+pub spec fn has_every_form(choice: Choice, kind: Kind, language: Language) -> Bool {
+  match kind {
+    :text => false
+    :person => every form in language.gender_forms { has_wording(choice, form) }
+    :number(_) => every form in language.plural_forms { has_wording(choice, form) }
+  }
+}
+
+pub spec fn has_wording(choice: Choice, form: Text) -> Bool {
+  any wording in choice.wordings { wording.labels.has(:form(form)) }
+}
+
+pub fn find_mistakes(parts: [Part], parameters: Parameters, language: Language) -> List<Mistake> {
+  claim if result.is_empty() { is_complete(parts, parameters, language) }
+
+  var mistakes = check_parts(parts, parameters, language)
+  if can_be_blank(parts) {
+    mistakes.push(Mistake {
+      at: 0,
+      explanation: "This can come out blank. Write the whole message.",
+    })
+  }
+
+  mistakes
+}
+
+fn check_parts(parts: [Part], parameters: Parameters, language: Language) -> List<Mistake> {
+  claim if result.is_empty() { is_complete(parts, parameters, language) }
+
+  var mistakes = List<Mistake>()
+  for part in parts {
+    match part {
+      :text(_) => {}
+      :value(reference) => {
+        if not parameters.has(reference.name) {
+          mistakes.push(unknown_value(reference.name, reference.at, parameters))
+        }
+      }
+      :choice(choice) => {
+        mistakes.append(check_choice(choice, parameters, language))
+        for wording in choice.wordings {
+          mistakes.append(check_parts(wording.parts, parameters, language))
+        }
+      }
+    }
+  }
+
+  mistakes
+}
+
+fn check_choice(choice: Choice, parameters: Parameters, language: Language) -> List<Mistake> {
+  claim if result.is_empty() {
+    parameters.get(choice.name) is some(kind) and has_every_form(choice, kind, language)
+  }
+
+  (name, at) = (choice.name, choice.at)
+  kind = parameters.get(name) else return [unknown_value(name, at, parameters)]
+  if kind == :text {
+    explanation =
+      "\"{name}\" is plain text, so wording can't depend on it. Write \{{name}} to show it."
+    return [Mistake { at, explanation }]
+  }
+
+  missing_forms(choice, kind, language) + check_labels(choice, kind, language)
+}
+
+fn missing_forms(choice: Choice, kind: Kind, language: Language) -> List<Mistake> {
+  claim result.is_empty() == every form in kind.forms(language) { has_wording(choice, form) }
+
+  var mistakes = List<Mistake>()
+  for form in kind.forms(language) {
+    if not choice.wordings.any(wording => wording.has_form(form)) {
+      explanation =
+        "The choice by \"{choice.name}\" has no wording for \"{form}\". Add {form} \{…}."
+      mistakes.push(Mistake { at: choice.at, explanation })
+    }
+  }
+
+  mistakes
+}
+
+fn check_labels(choice: Choice, kind: Kind, language: Language) -> List<Mistake> {
+  var mistakes = List<Mistake>(), seen = Set<Label>()
+  for wording in choice.wordings {
+    for label in wording.labels {
+      if why_never_chosen(label, choice.name, kind, language) is some(explanation) {
+        mistakes.push(Mistake { at: wording.at, explanation })
+      } else if seen.has(label) {
+        explanation = "\"{label}\" already has wording in this choice. Remove one of the two."
+        mistakes.push(Mistake { at: wording.at, explanation })
+      }
+
+      seen.add(label)
+    }
+  }
+
+  mistakes
+}
+
+fn why_never_chosen(label: Label, name: Str, kind: Kind, language: Language) -> Text? {
+  if label is :exact(number) and kind is :number(decimals) {
+    displayed = number.rounded(decimals)
+    if displayed == number { return none }
+    return "\"{name}\" is never shown as {number}, but as {displayed}. Write ={displayed}."
+  }
+
+  forms = kind.forms(language)
+  if label is :form(form) and forms.has(form) { return none }
+  "\"{label}\" isn't a form for \"{name}\" in this language, which has {quoted_list(forms)}."
+}
+
+fn unknown_value(name: Str, at: Size, parameters: Parameters) -> Mistake {
+  advice: Text = if parameters.is_empty() {
+    `It has no values. To show a brace, write \{.`
+  } else {
+    "It has {quoted_list(parameters.keys())}. Leave these names untranslated."
+  }
+
+  Mistake { at, explanation: "This message has no value called \"{name}\". {advice}" }
+}
+
+fn can_be_blank(parts: [Part]) -> Bool {
+  parts.all(part => match part {
+    :text(text) => text.chars.all(is_space)
+    :value(_) => false
+    :choice(choice) => choice.wordings.any(wording => can_be_blank(wording.parts))
+  })
+}
