@@ -1,5 +1,6 @@
 // Languages and values for the tests.
 
+import ./argument { Argument, Person }
 import ./language { Definition, PluralRule }
 import ./number { Number, Decimals }
 import ./parameter { Parameters }
@@ -56,5 +57,20 @@ pub const parameters: Parameters = Map.of_pairs([
   ("n", :number(Decimals { min: 0, max: 0 })),
   ("km", :number(Decimals { min: 1, max: 2 })),
 ])
+
+pub fn sample_arguments(
+  who: Str = "Ann",
+  gender: Str = "female",
+  album: Str = "Spring",
+  n: Str = "3",
+  km: Str = "1.5",
+) -> List<Argument> {
+  [
+    Argument { name: "who", value: :person(Person { name: who, gender }) },
+    Argument { name: "album", value: :text(album) },
+    Argument { name: "n", value: :number(n) },
+    Argument { name: "km", value: :number(km) },
+  ]
+}
 
 pub fn number(text: Str) -> Number { Number.parse(text) else panic("not a number") }
