@@ -23,6 +23,10 @@ pub fn Wording.has_form(self, form: Str) -> Bool {
   @labels.any(label => label is :form(name) and name == form)
 }
 
+pub fn Wording.has_exact(self, number: Number) -> Bool {
+  @labels.any(label => label is :exact(exact) and exact == number)
+}
+
 Label is Shown {
   fn text(self) -> Text {
     match self {
