@@ -1,0 +1,66 @@
+// Takes one template from its bytes to either usable parts or a list of problems.
+
+import ./checking { find_mistakes, is_complete }
+import ./language { Language }
+import ./parameter { Parameters }
+import ./template { Part, Mistake, parse }
+
+// `message` or `language` is empty if the problem isn't about one. `line` and `column` count from
+// 1, in characters, and are 0 if the problem isn't at a place in a template.
+pub data Problem {
+  message: Text,
+  language: Text,
+  line: Int = 0,
+  column: Int = 0,
+  explanation: Text,
+}
+
+// Returns the template's parts if it can be used, and otherwise adds to `problems`.
+pub fn review(
+  source: [u8],
+  message: Str,
+  parameters: Parameters,
+  language: Language,
+  edit problems: List<Problem>,
+) -> List<Part>? {
+  claim if result is some(parts) { is_complete(parts, parameters, language) }
+  claim problems.size >= (old problems).size
+  claim if result is none { problems.size > (old problems).size }
+
+  origin = Problem { message, language: language.tag, explanation: "" }
+  text = source.utf8() else {
+    problems.push(Problem { ..origin, explanation: "This isn't UTF-8. Save it in that encoding." })
+    return none
+  }
+
+  parts = parse(text) catch mistake {
+    problems.append(locate([mistake], text, origin))
+    return none
+  }
+
+  mistakes = find_mistakes(parts, parameters, language)
+  problems.append(locate(mistakes, text, origin))
+  if mistakes.is_empty() { parts } else { none }
+}
+
+// Puts mistakes in reading order, and finds their lines and columns in one pass over the text.
+fn locate(mistakes: [Mistake], text: Str, origin: Problem) -> List<Problem> {
+  claim result.size == mistakes.size
+
+  var problems = List<Problem>(), line = 1, column = 1, done: Size = 0
+  for mistake in mistakes.sorted_by(mistake => mistake.at) {
+    passed = text.slice(done, mistake.at) else panic("a mistake is at a character of its template")
+    for c in passed.chars {
+      column += 1
+      if c == '\n' {
+        line += 1
+        column = 1
+      }
+    }
+
+    done = mistake.at
+    problems.push(Problem { ..origin, line, column, explanation: mistake.explanation })
+  }
+
+  problems
+}
