@@ -1,1 +1,178 @@
 // Checks translators' templates, and fills them in.
+
+import ./internal/argument { Argument, BadArgument, are_valid, present_all }
+import ./internal/checking { is_complete }
+import ./internal/filling { fill, filled, complete_templates_can_be_filled }
+import ./internal/language { Definition, Language, is_name, name_rule }
+import ./internal/parameter { Kind, Parameters }
+import ./internal/review { Problem, review }
+import ./internal/template { Part }
+
+pub data Source {
+  // The tag of the language that each message's own template is in.
+  fallback: Text,
+  languages: List<Definition>,
+  messages: List<Message>,
+  translations: List<Translation>,
+}
+
+// Templates are bytes, so that one in the wrong encoding is a problem with only that template.
+pub data Message { name: Text, parameters: List<Parameter>, template: List<u8> }
+pub data Parameter { name: Text, kind: Kind }
+pub data Translation { message: Text, language: Text, template: List<u8> }
+
+// A language, a message or a fallback template is wrong.
+pub data BadSource { problems: List<Problem> }
+
+pub type Catalog {
+  fallback: Text,
+  languages: Map<Text, Language>,
+  entries: Map<Text, Entry>,
+  problems: List<Problem>,
+}
+  // Every message can be sent, and no template that lacks a form is ever kept.
+  claim every _, entry in @entries { entry.is_sound(@fallback, @languages) }
+
+// A message's templates, by their languages' tags.
+type Entry { parameters: Parameters, templates: Map<Text, List<Part>> }
+
+spec fn Entry.is_sound(self, fallback: Text, languages: Map<Text, Language>) -> Bool {
+  @templates.has(fallback) and every tag, parts in @templates {
+    languages.get(tag) is some(language) and is_complete(parts, @parameters, language)
+  }
+}
+
+// A translation with a mistake doesn't make this fail. It's left out, and is listed in `problems`.
+export fn Catalog.load(source: Source) -> Catalog fails BadSource {
+  languages = load_languages(source.languages)
+  entries = load_messages(source.messages, source.fallback, languages)
+
+  var catalog = Catalog { fallback: source.fallback, languages, entries, problems: [] }
+  for translation in source.translations { catalog.add(translation) }
+  catalog
+}
+
+export fn Catalog.problems(self) -> [Problem] { @problems }
+
+// `language` is the one that the text is in.
+pub data Formatted { text: Text, language: Text }
+pub type FormatError = unknown_message | bad_argument(BadArgument)
+
+export fn Catalog.format(self, message: Str, language: Str, arguments: [Argument]) -> Formatted
+    fails FormatError {
+  // Whether a message can be sent never depends on the language, or on its translator.
+  claim succeeds
+    == (@entries.get(message) is some(entry) and are_valid(arguments, entry.parameters))
+  claim if succeeds {
+    result.language == if @entries[message].templates.has(language) { language } else { @fallback }
+  }
+
+  // All of the text comes from one language's template, rules and number style.
+  claim if succeeds {
+    result.text.bytes == filled(
+      @entries[message].templates[result.language],
+      present_all(arguments, @entries[message].parameters, @languages[result.language]),
+    )
+  }
+
+  entry = @entries.get(message) else fail :unknown_message
+  tag: Str = if entry.templates.has(language) { language } else { @fallback }
+  fillers = present_all(arguments, entry.parameters, @languages[tag]) catch e {
+    fail :bad_argument(e)
+  }
+
+  var text = ""
+  proof complete_templates_can_be_filled(
+    entry.templates[tag],
+    fillers,
+    entry.parameters,
+    @languages[tag],
+  )
+  fill(edit text, entry.templates[tag], fillers)
+  Formatted { text, language: tag }
+}
+
+fn Catalog.add(edit self, translation: Translation) {
+  (message, tag) = (translation.message, translation.language)
+  language = @languages.get(tag) else return @leave_out(translation, "There's no such language.")
+  edit entry = @entries.get(message) else return @leave_out(translation, "There's no such message.")
+  if entry.templates.has(tag) {
+    return @leave_out(translation, "The message already has a template in this language.")
+  }
+
+  parts = review(translation.template, message, entry.parameters, language, edit @problems)
+  if take parts is some(usable) { entry.templates[tag] = usable }
+}
+
+fn Catalog.leave_out(edit self, translation: Translation, explanation: Str) {
+  @problems.push(Problem {
+    message: translation.message,
+    language: translation.language,
+    explanation,
+  })
+}
+
+fn load_languages(definitions: [Definition]) -> Map<Text, Language> fails BadSource {
+  var languages = Map<Text, Language>()
+  for definition in definitions {
+    tag = definition.tag
+    if languages.has(tag) { refuse("The language is defined twice.", language: tag) }
+    languages[tag] = Language.new(definition) catch e { refuse(e.explanation, language: tag) }
+  }
+
+  languages
+}
+
+fn load_messages(
+  messages: [Message],
+  fallback: Text,
+  languages: Map<Text, Language>,
+) -> Map<Text, Entry> fails BadSource {
+  claim if succeeds {
+    every _, entry in result { entry.is_sound(fallback, languages) }
+  }
+
+  language = languages.get(fallback) else {
+    refuse("The fallback language isn't defined.", language: fallback)
+  }
+
+  var entries = Map<Text, Entry>(), problems = List<Problem>()
+  for message in messages {
+    name = message.name
+    if entries.has(name) { refuse("The message is defined twice.", message: name) }
+
+    parameters = load_parameters(message)
+    if review(message.template, name, parameters, language, edit problems) is some(parts) {
+      entries[name] = Entry { parameters, templates: Map.of_pairs([(fallback, parts)]) }
+    }
+  }
+
+  if entries.size < messages.size { fail BadSource { problems } }
+  entries
+}
+
+fn load_parameters(message: Message) -> Parameters fails BadSource {
+  var parameters = Parameters()
+  for parameter in message.parameters {
+    name = parameter.name
+    if not is_name(name) { refuse("The value \"{name}\" {name_rule}", message.name) }
+    if parameters.has(name) {
+      refuse("The value \"{name}\" is listed twice.", message.name)
+    }
+
+    if parameter.kind is :number(decimals) and decimals.min > decimals.max {
+      refuse(
+        "The value \"{name}\" has a minimum of decimals that's above its maximum.",
+        message.name,
+      )
+    }
+
+    parameters[name] = parameter.kind
+  }
+
+  parameters
+}
+
+fn refuse(explanation: Str, message: Str = "", language: Str = "") -> never fails BadSource {
+  fail BadSource { problems: [Problem { message, language, explanation }] }
+}

@@ -4,11 +4,11 @@ import ./language { Language, neutral_form }
 import ./number { Number }
 import ./parameter { Kind, Parameters }
 
-pub data Argument { name: Str, value: Value }
+pub data Argument { name: Text, value: Value }
 
 // A number is in plain digits, as in "-1234.5", so that it arrives exactly.
-pub type Value = text(Str) | person(Person) | number(Str)
-pub data Person { name: Str, gender: Str }
+pub type Value = text(Text) | person(Person) | number(Text)
+pub data Person { name: Text, gender: Text }
 
 // `name` is the value's name, and never its contents, so this is safe to log.
 pub data BadArgument { name: Text, reason: Reason }

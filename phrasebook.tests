@@ -1,0 +1,121 @@
+import ./internal/fixtures { english, zorvan, mimi, parameters, sample_arguments }
+import ./internal/number { Decimals }
+
+const added_in_english =
+  `{who: female {She} male {He} neutral {They}} added {n} ` + `{n: one {photo} other {photos}}`
+
+const added_in_zorvan = `{n} {n: lone {pik} few {pika} part, other {pikov}} `
+  + `{who: female {sela} male, elder {selo} neutral {sel}}`
+
+fn message(name: Str, template: Str) -> Message {
+  Message {
+    name,
+    parameters: parameters.map((value, kind) => Parameter { name: value, kind }),
+    template: copy template.bytes,
+  }
+}
+
+fn translation(language: Str, template: Str, name: Str = "added") -> Translation {
+  Translation { message: name, language, template: copy template.bytes }
+}
+
+fn source(translations: [Translation] = []) -> Source {
+  Source {
+    fallback: "en",
+    languages: [english, zorvan, mimi],
+    messages: [message("added", added_in_english)],
+    translations,
+  }
+}
+
+fn Catalog.added(self, language: Str, n: Str) -> Text {
+  formatted = @format("added", language, sample_arguments(n: n))
+  "{formatted.language}: {formatted.text}"
+}
+
+fn summaries(problems: [Problem]) -> List<Text> {
+  problems.map(problem => "{problem.message}/{problem.language}: {problem.explanation}")
+}
+
+fn refusal(bad: Source) -> List<Text> {
+  _ = Catalog.load(bad) catch e { return summaries(e.problems) }
+  []
+}
+
+test "a reader gets their own language" {
+  catalog = Catalog.load(source([translation("zv", added_in_zorvan)]))
+  expect catalog.problems().is_empty()
+  expect catalog.added("en", "3") == "en: She added 3 photos"
+  expect catalog.added("zv", "100021") == "zv: 1'00'021 pik sela"
+}
+
+test "a missing form means the whole message falls back, with the fallback's rules and grouping" {
+  catalog = Catalog.load(source([translation("zv", added_in_zorvan.replace("few \{pika}", ""))]))
+  expect catalog.problems().map(problem => (problem.message, problem.language)) == [("added", "zv")]
+
+  // The translation does have wording for this number.
+  expect catalog.added("zv", "100021") == "en: She added 100,021 photos"
+}
+
+test "a language that's unknown or has no translation falls back" {
+  expect Catalog.load(source()).added(each("mm", "xx", ""), "1") == "en: She added 1 photo"
+}
+
+test "a translation that has no place is reported, and spoils no other" {
+  catalog = Catalog.load(source([
+    translation("xx", "a"),
+    translation("zv", "a", name: "removed"),
+    translation("zv", added_in_zorvan),
+    translation("zv", "again"),
+    translation("en", "again"),
+  ]))
+  expect summaries(catalog.problems()) == [
+    "added/xx: There's no such language.",
+    "removed/zv: There's no such message.",
+    "added/zv: The message already has a template in this language.",
+    "added/en: The message already has a template in this language.",
+  ]
+  expect catalog.added("zv", "2") == "zv: 2 pika sela"
+  expect catalog.added("en", "2") == "en: She added 2 photos"
+}
+
+test "a caller's mistake fails in every language" {
+  catalog = Catalog.load(source([translation("zv", added_in_zorvan)]))
+  language = each("en", "zv", "xx")
+  expect catalog.format("removed", language, sample_arguments()) fails :unknown_message
+  expect catalog.format("added", language, sample_arguments(km: "far")) fails :bad_argument(
+    BadArgument { name: "km", reason: :not_a_number }
+  )
+}
+
+test "every bad fallback template is reported, and nothing is loaded" {
+  messages = [message("a", ""), message("b", "fine"), message("c", `{n: other {x}}`)]
+  expect refusal(Source { ..source(), messages }).map(line => line.first_bytes(4) + "")
+    == ["a/en", "c/en"]
+}
+
+test "bad languages are refused" {
+  expect refusal(Source { ..source(), fallback: "fr" })
+    == ["/fr: The fallback language isn't defined."]
+  expect refusal(Source { ..source(), languages: [english, english] })
+    == ["/en: The language is defined twice."]
+  expect refusal(Source { ..source(), languages: [english, Definition { ..mimi, tag: "" }] })
+    == ["/: The language has no tag."]
+}
+
+fn taking(values: [Parameter]) -> Source {
+  Source { ..source(), messages: [Message { ..message("a", "hi"), parameters: values }] }
+}
+
+test "bad messages are refused" {
+  expect refusal(Source { ..source(), messages: [message("a", "x"), message("a", "y")] })
+    == ["a/: The message is defined twice."]
+  expect refusal(taking([Parameter { name: "x y", kind: :text }]))
+    == [`a/: The value "x y" needs a name made of ASCII letters, digits, _ and -.`]
+  expect refusal(taking([
+    Parameter { name: "x", kind: :text },
+    Parameter { name: "x", kind: :person },
+  ])) == [`a/: The value "x" is listed twice.`]
+  expect refusal(taking([Parameter { name: "x", kind: :number(Decimals { min: 2, max: 1 }) }]))
+    == [`a/: The value "x" has a minimum of decimals that's above its maximum.`]
+}
