@@ -1,0 +1,40 @@
+package phrasebook
+
+import (
+	"fmt"
+	"runtime"
+)
+
+// Catalog holds checked templates. It never changes, so any number of goroutines may use it at once,
+// and its memory is freed some time after the last of them drops it.
+type Catalog struct{ native nativeCatalog }
+
+// Load checks every template. A translation with a mistake is left out and is described in the
+// problems, and its readers get the fallback language. If a language, a message or a fallback
+// template is wrong, nothing is loaded and the error is a *SourceError.
+func Load(source Source) (*Catalog, []Problem, error) {
+	if err := checkKinds(source.Messages); err != nil {
+		return nil, nil, err
+	}
+
+	native, problems, err := loadNative(source)
+	if err != nil {
+		return nil, nil, err
+	}
+
+	catalog := &Catalog{native}
+	runtime.AddCleanup(catalog, nativeCatalog.free, native)
+	return catalog, problems, nil
+}
+
+func checkKinds(messages []Message) error {
+	for _, message := range messages {
+		for _, p := range message.Parameters {
+			if _, known := kindTags[p.Kind]; !known {
+				explanation := fmt.Sprintf(`The value %q needs the kind "text", "person" or "number".`, p.Name)
+				return &SourceError{[]Problem{{Message: message.Name, Explanation: explanation}}}
+			}
+		}
+	}
+	return nil
+}

@@ -1,0 +1,2 @@
+#include "lib/phrasebook_rt.c"
+#include "lib/phrasebook_try.c"

@@ -1,0 +1,103 @@
+package phrasebook
+
+import (
+	"errors"
+	"slices"
+	"testing"
+)
+
+// testSource has English, and an invented language whose rules look at last digits and decimals.
+func testSource(translations ...Translation) Source {
+	return Source{
+		Fallback: "en",
+		Languages: []Language{{
+			Tag:              "en",
+			PluralRules:      []PluralRule{{"one", "i = 1 and v = 0"}},
+			Genders:          []string{"female", "male"},
+			DecimalSeparator: ".", GroupSeparator: ",", GroupSizes: []uint8{3},
+		}, {
+			Tag:              "zv",
+			PluralRules:      []PluralRule{{"part", "f != 0"}, {"lone", "v = 0 and i % 10 = 1"}},
+			Genders:          []string{"female", "elder"},
+			DecimalSeparator: ",", GroupSeparator: "'", GroupSizes: []uint8{3, 2},
+			MinDigitsToGroup: 5, MinusSign: "−",
+		}},
+		Messages: []Message{{
+			Name:       "added",
+			Parameters: []Parameter{{Name: "who", Kind: PersonKind}, {Name: "n", Kind: NumberKind}},
+			Template:   "{who} added {n} {n: one {photo} other {photos}}",
+		}, {
+			Name:       "walked",
+			Parameters: []Parameter{{Name: "far", Kind: NumberKind, MaxDecimals: 2}},
+			Template:   "{far} {far: one {mile} other {miles}}",
+		}, {
+			Name:       "rated",
+			Parameters: []Parameter{{"album", TextKind, 0, 0}, {"stars", NumberKind, 1, 1}},
+			Template:   "{album}: {stars} {stars: one {star} other {stars}}",
+		}},
+		Translations: translations,
+	}
+}
+
+var addedInZorvan = Translation{"added", "zv",
+	"{who} {who: female {sela} elder {selo} neutral {sel}} {n} {n: lone {pik} part, other {pikov}}"}
+
+func mustLoad(t testing.TB, source Source) *Catalog {
+	t.Helper()
+	catalog, problems, err := Load(source)
+	if err != nil || len(problems) > 0 {
+		t.Fatal(err, problems)
+	}
+	return catalog
+}
+
+func TestGoodSourceLoads(t *testing.T) { mustLoad(t, testSource(addedInZorvan)) }
+
+func TestTranslatorsMistakesAreReturned(t *testing.T) {
+	_, problems, err := Load(testSource(
+		Translation{"added", "zv", "{n} {n: lone, part, other {pik}}\né {who: female, elder {{who}}}"},
+		Translation{"walked", "zv", "caf\xe9"},
+		Translation{"\xff", "", "x"},
+	))
+	want := []Problem{
+		{Message: "added", Language: "zv", Line: 2, Column: 3,
+			Explanation: `The choice by "who" has no wording for "neutral". Add neutral {…}.`},
+		{Message: "walked", Language: "zv", Explanation: "This isn't UTF-8. Save it in that encoding."},
+		{Message: "\uFFFD", Explanation: "There's no such language."},
+	}
+	if err != nil || !slices.Equal(problems, want) {
+		t.Errorf("got %v, %v", problems, err)
+	}
+}
+
+func TestBadSourceIsAnError(t *testing.T) {
+	for want, spoil := range map[string]func(*Source){
+		`The fallback language isn't defined.`: func(s *Source) { *s = Source{} },
+		`language "zv": A group of digits has the size 0.`: func(s *Source) {
+			s.Languages[1].GroupSizes = []uint8{0}
+		},
+		`message "added": The value "who" needs the kind "text", "person" or "number".`: func(s *Source) {
+			s.Messages[0].Parameters[0].Kind = ""
+		},
+		`message "rated", language "en", line 1, column 1: This can come out blank. Write the whole message.`: func(s *Source) {
+			s.Messages[2].Template = ""
+		},
+	} {
+		source := testSource()
+		spoil(&source)
+		catalog, _, err := Load(source)
+		var bad *SourceError
+		if catalog != nil || !errors.As(err, &bad) || err.Error() != "phrasebook: "+want {
+			t.Errorf("got %v, want %s", err, want)
+		}
+	}
+}
+
+func TestLanguageThatIsNotUTF8IsAnError(t *testing.T) {
+	source := testSource()
+	source.Languages[1].GroupSeparator = "\xa0"
+	if catalog, _, err := Load(source); catalog != nil || err == nil {
+		t.Error("it loaded")
+	}
+	mustLoad(t, testSource())
+}

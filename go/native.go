@@ -1,0 +1,217 @@
+// This is the only file that uses cgo, which can't share the header's unnamed structs between files.
+
+package phrasebook
+
+// #cgo LDFLAGS: ${SRCDIR}/lib/libphrasebook.a
+// #include <stdlib.h>
+// #include "lib/phrasebook.h"
+import "C"
+
+import (
+	"cmp"
+	_ "embed"
+	"errors"
+	"runtime"
+	"strings"
+	"unsafe"
+)
+
+// Go's build cache doesn't look at an archive in LDFLAGS. Embedding it makes a new one count.
+//
+//go:embed lib/libphrasebook.a
+var _ string
+
+// nativeCatalog is a catalog in the library, with the heap that holds its contents.
+type nativeCatalog struct {
+	handle *C.phrasebook_Catalog
+	heap   *C.phrasebook_Heap
+}
+
+func (c nativeCatalog) free() { freeHeap(c.heap) }
+
+func loadNative(source Source) (nativeCatalog, []Problem, error) {
+	var l lender
+	defer l.Unpin()
+	lent := l.source(source)
+
+	heap := newHeap()
+	handle, problems, err := loadInto(heap, &lent)
+	if err != nil {
+		freeHeap(heap)
+		return nativeCatalog{}, nil, err
+	}
+	return nativeCatalog{handle, heap}, problems, nil
+}
+
+func loadInto(heap *C.phrasebook_Heap, source *C.phrasebook_Source) (*C.phrasebook_Catalog, []Problem, error) {
+	var result C.phrasebook_CatalogOrBadSource
+	err := attempt(func() C.phrasebook_TryStatus {
+		return C.phrasebook_try_Catalog_load(heap, source, &result)
+	})
+	if err != nil {
+		return nil, nil, err
+	}
+	if result.kind != C.phrasebook_CatalogOrBadSource_ok {
+		list := &member[C.phrasebook_BadSource](&result.anon0).problems
+		return nil, nil, &SourceError{goProblems(&list.data, list.size)}
+	}
+
+	handle := member[C.phrasebook_Catalog](&result.anon0)
+	var list C.phrasebook_ProblemSlice
+	err = attempt(func() C.phrasebook_TryStatus {
+		return C.phrasebook_try_Catalog_problems(heap, handle, &list)
+	})
+	if err != nil {
+		return nil, nil, err
+	}
+	return handle, goProblems(&list.data, list.size), nil
+}
+
+var kindTags = map[Kind]C.uint8_t{
+	TextKind:   C.phrasebook_Kind_text,
+	PersonKind: C.phrasebook_Kind_person,
+	NumberKind: C.phrasebook_Kind_number,
+}
+
+func (l *lender) source(source Source) (c C.phrasebook_Source) {
+	c.fallback = l.text(source.Fallback)
+	c.languages.data, c.languages.size = lendList(l, source.Languages, l.language)
+	c.messages.data, c.messages.size = lendList(l, source.Messages, l.message)
+	c.translations.data, c.translations.size = lendList(l, source.Translations, l.translation)
+	return c
+}
+
+func (l *lender) language(language Language) (c C.phrasebook_Definition) {
+	c.tag = l.text(language.Tag)
+	c.plural_rules.data, c.plural_rules.size = lendList(l, language.PluralRules, l.pluralRule)
+	c.genders.data, c.genders.size = lendList(l, language.Genders, l.text)
+	c.style = C.phrasebook_NumberStyle{
+		decimal_separator:   l.text(language.DecimalSeparator),
+		group_separator:     l.text(language.GroupSeparator),
+		group_sizes:         l.bytes(string(language.GroupSizes)),
+		min_digits_to_group: C.uint8_t(language.MinDigitsToGroup),
+		minus_sign:          l.text(cmp.Or(language.MinusSign, "-")),
+	}
+	return c
+}
+
+func (l *lender) pluralRule(rule PluralRule) C.phrasebook_PluralRule {
+	return C.phrasebook_PluralRule{form: l.text(rule.Form), condition: l.text(rule.Condition)}
+}
+
+func (l *lender) message(message Message) (c C.phrasebook_Message) {
+	c.name = l.text(message.Name)
+	c.parameters.data, c.parameters.size = lendList(l, message.Parameters, l.parameter)
+	c.template_ = l.bytes(message.Template)
+	return c
+}
+
+func (l *lender) parameter(parameter Parameter) (c C.phrasebook_Parameter) {
+	c.name = l.text(parameter.Name)
+	c.kind.kind = kindTags[parameter.Kind]
+	*member[C.phrasebook_Decimals](&c.kind.anon0) = C.phrasebook_Decimals{
+		min: C.uint8_t(parameter.MinDecimals),
+		max: C.uint8_t(parameter.MaxDecimals),
+	}
+	return c
+}
+
+func (l *lender) translation(translation Translation) C.phrasebook_Translation {
+	return C.phrasebook_Translation{
+		message:   l.key(translation.Message),
+		language:  l.key(translation.Language),
+		template_: l.bytes(translation.Template),
+	}
+}
+
+// goProblems takes the address of a list's data, for the reason that goString gives.
+func goProblems(data **C.phrasebook_Problem, size C.size_t) []Problem {
+	if size == 0 {
+		return nil
+	}
+	found := unsafe.Slice(*data, size)
+	problems := make([]Problem, size)
+	for i := range found {
+		p := &found[i]
+		problems[i] = Problem{
+			Message:     goString(&p.message),
+			Language:    goString(&p.language),
+			Line:        int(p.line),
+			Column:      int(p.column),
+			Explanation: goString(&p.explanation),
+		}
+	}
+	return problems
+}
+
+// newHeap makes a heap for the library's calls, which owns everything that they return.
+func newHeap() *C.phrasebook_Heap {
+	heap := (*C.phrasebook_Heap)(C.malloc(C.sizeof_phrasebook_Heap))
+	*heap = C.phrasebook_Heap{}
+	return heap
+}
+
+func freeHeap(heap *C.phrasebook_Heap) {
+	C.phrasebook_free_heap(heap)
+	C.free(unsafe.Pointer(heap))
+}
+
+// attempt makes one call, and returns why if the library stopped it.
+func attempt(call func() C.phrasebook_TryStatus) error {
+	// The reason is kept by thread.
+	runtime.LockOSThread()
+	defer runtime.UnlockOSThread()
+
+	if call() != C.phrasebook_RETURNED {
+		return errors.New("phrasebook: " + C.GoString(C.phrasebook_stopped()))
+	}
+	return nil
+}
+
+// A lender lets the library read Go's memory in place, until Unpin is called.
+type lender struct{ runtime.Pinner }
+
+func (l *lender) text(s string) C.phrasebook_Text {
+	if s == "" {
+		return C.phrasebook_Text{}
+	}
+	data := unsafe.StringData(s)
+	l.Pin(data)
+	return C.phrasebook_Text{data: (*C.char)(unsafe.Pointer(data)), size: C.size_t(len(s))}
+}
+
+// key lends text that's only looked up. If it isn't UTF-8 it finds nothing, where the library would
+// otherwise stop the whole call.
+func (l *lender) key(s string) C.phrasebook_Text {
+	return l.text(strings.ToValidUTF8(s, "\uFFFD"))
+}
+
+func (l *lender) bytes(s string) C.phrasebook_U8List {
+	text := l.text(s)
+	return C.phrasebook_U8List{data: (*C.uint8_t)(unsafe.Pointer(text.data)), size: text.size}
+}
+
+// lendList converts each item, and returns the data and size of a C list.
+func lendList[T, U any](l *lender, items []T, convert func(T) U) (*U, C.size_t) {
+	if len(items) == 0 {
+		return nil, 0
+	}
+	converted := make([]U, len(items))
+	for i, item := range items {
+		converted[i] = convert(item)
+	}
+	l.Pin(&converted[0])
+	return &converted[0], C.size_t(len(converted))
+}
+
+// member returns one of a C union's members, which cgo only has bytes for.
+func member[T, U any](union *U) *T { return (*T)(unsafe.Pointer(union)) }
+
+// goString copies the library's text. An empty text's data needn't be a real address, and Go's
+// stack mustn't hold such a thing, so the library's structs are only ever read through pointers.
+func goString(text *C.phrasebook_Text) string {
+	if text.size == 0 {
+		return ""
+	}
+	return string(unsafe.Slice((*byte)(unsafe.Pointer(text.data)), text.size))
+}
