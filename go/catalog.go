@@ -27,6 +27,25 @@ func Load(source Source) (*Catalog, []Problem, error) {
 	return catalog, problems, nil
 }
 
+// Formatted is a finished message.
+type Formatted struct {
+	Text string
+	// Language is the tag of the language that all of Text is in.
+	Language string
+}
+
+// Format fills in a message. It uses the fallback language if the one that's asked for has no usable
+// template, so an error is always the caller's mistake, and is the same in every language.
+func (c *Catalog) Format(message, language string, values Values) (Formatted, error) {
+	defer runtime.KeepAlive(c) // Otherwise its memory could be freed during the call.
+
+	formatted, err := c.native.format(message, language, values)
+	if err != nil {
+		return Formatted{}, fmt.Errorf("phrasebook: message %q: %w", message, err)
+	}
+	return formatted, nil
+}
+
 func checkKinds(messages []Message) error {
 	for _, message := range messages {
 		for _, p := range message.Parameters {

@@ -4,6 +4,7 @@ import (
 	"errors"
 	"slices"
 	"testing"
+	"unsafe"
 )
 
 // testSource has English, and an invented language whose rules look at last digits and decimals.
@@ -100,4 +101,25 @@ func TestLanguageThatIsNotUTF8IsAnError(t *testing.T) {
 		t.Error("it loaded")
 	}
 	mustLoad(t, testSource())
+}
+
+func TestCatalogKeepsNoneOfTheSourcesMemory(t *testing.T) {
+	var buffers [][]byte
+	source := testSource(addedInZorvan)
+	zv := &source.Languages[1]
+	for _, s := range []*string{
+		&source.Fallback, &zv.Tag, &zv.GroupSeparator, &zv.Genders[1], &zv.PluralRules[1].Form,
+		&source.Messages[0].Name, &source.Messages[0].Parameters[0].Name, &source.Translations[0].Template,
+	} {
+		buffer := []byte(*s)
+		*s = unsafe.String(&buffer[0], len(buffer))
+		buffers = append(buffers, buffer)
+	}
+
+	c := mustLoad(t, source)
+	for _, buffer := range buffers {
+		clear(buffer)
+	}
+	expectText(t, c, "added", "zv", added("Oru", "elder", 100001), "zv: Oru selo 1'00'001 pik")
+	expectText(t, c, "added", "xx", added("Oru", "elder", 1), "en: Oru added 1 photo")
 }

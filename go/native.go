@@ -11,6 +11,7 @@ import (
 	"cmp"
 	_ "embed"
 	"errors"
+	"fmt"
 	"runtime"
 	"strings"
 	"unsafe"
@@ -66,6 +67,82 @@ func loadInto(heap *C.phrasebook_Heap, source *C.phrasebook_Source) (*C.phrasebo
 	}
 	return handle, goProblems(&list.data, list.size), nil
 }
+
+func (c nativeCatalog) format(message, language string, values Values) (Formatted, error) {
+	var l lender
+	defer l.Unpin()
+	arguments, err := l.arguments(values)
+	if err != nil {
+		return Formatted{}, err
+	}
+
+	// With a heap of its own, a call can run beside others, and can't lose the catalog if it stops.
+	heap := newHeap()
+	defer freeHeap(heap)
+
+	var result C.phrasebook_FormattedOrFormatError
+	err = attempt(func() C.phrasebook_TryStatus {
+		name, tag := str(l.key(message)), str(l.key(language))
+		return C.phrasebook_try_Catalog_format(heap, c.handle, name, tag, arguments, &result)
+	})
+	if err != nil {
+		return Formatted{}, err
+	}
+	if result.kind != C.phrasebook_FormattedOrFormatError_ok {
+		return Formatted{}, goFormatError(member[C.phrasebook_FormatError](&result.anon0))
+	}
+
+	formatted := member[C.phrasebook_Formatted](&result.anon0)
+	return Formatted{goString(&formatted.text), goString(&formatted.language)}, nil
+}
+
+func (l *lender) arguments(values Values) (C.phrasebook_ArgumentSlice, error) {
+	if len(values) == 0 {
+		return C.phrasebook_ArgumentSlice{}, nil
+	}
+
+	arguments := make([]C.phrasebook_Argument, 0, len(values))
+	for name, value := range values {
+		if err := value.flaw(); err != nil {
+			return C.phrasebook_ArgumentSlice{}, valueError(name, err)
+		}
+		arguments = append(arguments, C.phrasebook_Argument{name: l.key(name)})
+		l.setValue(&arguments[len(arguments)-1].value, value)
+	}
+	l.Pin(&arguments[0])
+	return C.phrasebook_ArgumentSlice{data: &arguments[0], size: C.size_t(len(arguments))}, nil
+}
+
+func (l *lender) setValue(c *C.phrasebook_Value, value Value) {
+	switch value.kind {
+	case TextKind:
+		c.kind = C.phrasebook_Value_text
+		*member[C.phrasebook_Text](&c.anon0) = l.text(value.text)
+	case PersonKind:
+		c.kind = C.phrasebook_Value_person
+		person := member[C.phrasebook_Person](&c.anon0)
+		person.name, person.gender = l.text(value.text), l.key(value.gender)
+	case NumberKind:
+		c.kind = C.phrasebook_Value_number
+		*member[C.phrasebook_Text](&c.anon0) = l.text(value.text)
+	}
+}
+
+var reasons = [...]error{
+	C.phrasebook_Reason_missing:      ErrMissingValue,
+	C.phrasebook_Reason_wrong_kind:   ErrWrongKind,
+	C.phrasebook_Reason_not_a_number: ErrNotANumber,
+}
+
+func goFormatError(failure *C.phrasebook_FormatError) error {
+	if failure.kind == C.phrasebook_FormatError_unknown_message {
+		return ErrUnknownMessage
+	}
+	bad := member[C.phrasebook_BadArgument](&failure.anon0)
+	return valueError(goString(&bad.name), reasons[bad.reason])
+}
+
+func valueError(name string, reason error) error { return fmt.Errorf("the value %q %w", name, reason) }
 
 var kindTags = map[Kind]C.uint8_t{
 	TextKind:   C.phrasebook_Kind_text,
@@ -163,7 +240,7 @@ func attempt(call func() C.phrasebook_TryStatus) error {
 	defer runtime.UnlockOSThread()
 
 	if call() != C.phrasebook_RETURNED {
-		return errors.New("phrasebook: " + C.GoString(C.phrasebook_stopped()))
+		return errors.New("the library stopped: " + C.GoString(C.phrasebook_stopped()))
 	}
 	return nil
 }
@@ -178,6 +255,10 @@ func (l *lender) text(s string) C.phrasebook_Text {
 	data := unsafe.StringData(s)
 	l.Pin(data)
 	return C.phrasebook_Text{data: (*C.char)(unsafe.Pointer(data)), size: C.size_t(len(s))}
+}
+
+func str(text C.phrasebook_Text) C.phrasebook_Str {
+	return C.phrasebook_Str{data: text.data, size: text.size}
 }
 
 // key lends text that's only looked up. If it isn't UTF-8 it finds nothing, where the library would
