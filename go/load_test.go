@@ -62,7 +62,7 @@ func TestTranslatorsMistakesAreReturned(t *testing.T) {
 	))
 	want := []Problem{
 		{Message: "added", Language: "zv", Line: 2, Column: 3,
-			Explanation: `The choice by "who" has no wording for "neutral". Add neutral {…}.`},
+			Explanation: `The choice by "who" has no wording for "neutral". Add neutral {…}, for someone whose gender isn't known.`},
 		{Message: "walked", Language: "zv", Explanation: "This isn't UTF-8. Save it in that encoding."},
 		{Message: "\uFFFD", Explanation: "There's no such language."},
 	}

@@ -1,8 +1,8 @@
 // Finds the mistakes that keep a template from being used.
 
-import ./language { Language }
+import ./language { Language, neutral_form }
 import ./parameter { Kind, Parameters }
-import ./phrases { quoted_list }
+import ./phrases { listed, quoted_list }
 import ./template { Part, Choice, Label, Mistake, is_space }
 
 // A complete template has wording for whatever values it's given.
@@ -90,13 +90,23 @@ fn missing_forms(choice: Choice, kind: Kind, language: Language) -> List<Mistake
   var mistakes = List<Mistake>()
   for form in kind.forms(language) {
     if not choice.wordings.any(wording => wording.has_form(form)) {
-      explanation =
-        "The choice by \"{choice.name}\" has no wording for \"{form}\". Add {form} \{…}."
+      explanation = "The choice by \"{choice.name}\" has no wording for \"{form}\". "
+        + "Add {form} \{…}{purpose(form, kind, language)}."
       mistakes.push(Mistake { at: choice.at, explanation })
     }
   }
 
   mistakes
+}
+
+// Says when a form is used, since its name may not tell a translator much.
+fn purpose(form: Str, kind: Kind, language: Language) -> Text {
+  if kind == :person {
+    return if form == neutral_form { ", for someone whose gender isn't known" } else { "" }
+  }
+
+  examples = language.examples_of(form).map(number => "{number}")
+  if examples.is_empty() { "" } else { ", for numbers such as {listed(examples)}" }
 }
 
 fn check_labels(choice: Choice, kind: Kind, language: Language) -> List<Mistake> {

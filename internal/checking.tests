@@ -16,19 +16,22 @@ test "a template with all of its language's forms has no mistakes" {
 
 test "each missing form is reported, however deep it is" {
   expect mistakes(zorvan, `{who: female, male, elder {a} neutral {{n: lone {b} other {c}}}}`) == [
-    `39: The choice by "n" has no wording for "part". Add part {…}.`,
-    `39: The choice by "n" has no wording for "few". Add few {…}.`,
+    `39: The choice by "n" has no wording for "part". `
+      + `Add part {…}, for numbers such as 0.1, 0.2, 0.3 and 0.4.`,
+    `39: The choice by "n" has no wording for "few". Add few {…}, for numbers such as 2, 3, 4 and 11.`,
   ]
 }
 
 test "an exact number doesn't stand in for a form" {
   expect mistakes(english, `{n: =1 {a} other {b}}`)
-    == [`0: The choice by "n" has no wording for "one". Add one {…}.`]
+    == [`0: The choice by "n" has no wording for "one". Add one {…}, for numbers such as 1.`]
 }
 
 test "neutral wording is always needed" {
-  expect mistakes(english, `{who: female {a} male {b}}`)
-    == [`0: The choice by "who" has no wording for "neutral". Add neutral {…}.`]
+  expect mistakes(english, `{who: female {a} male {b}}`) == [
+    `0: The choice by "who" has no wording for "neutral". `
+      + `Add neutral {…}, for someone whose gender isn't known.`,
+  ]
 }
 
 test "wording that could never be chosen is reported" {

@@ -26,6 +26,7 @@ pub type Language {
   pub readonly gender_forms: List<Text>,
   pub readonly style: NumberStyle,
   rules: List<Rule>,
+  examples: Map<Text, List<Number>> = Map(),
 }
   claim @plural_forms.has(other_form) and @gender_forms.has(neutral_form)
   claim every rule in @rules { @plural_forms.has(rule.form) }
@@ -50,7 +51,9 @@ pub fn Language.new(definition: Definition) -> Language fails BadDefinition {
 
   rules = parse_rules(definition.plural_rules)
   plural_forms = rules.map(rule => rule.form) + [other_form]
-  Language { tag: definition.tag, plural_forms, gender_forms, style: definition.style, rules }
+  (tag, style) = (definition.tag, definition.style)
+  language = Language { tag, plural_forms, gender_forms, style, rules }
+  Language { ..language, examples: language.find_examples() }
 }
 
 // `displayed` has to be the number as the reader will see it.
@@ -78,6 +81,13 @@ pub fn Language.gender_form(self, gender: Str) -> Str {
   if @gender_forms.has(gender) { gender } else { neutral_form }
 }
 
+// Returns a few numbers that take this plural form. A form for rare numbers may have none.
+pub fn Language.examples_of(self, form: Str) -> [Number] {
+  from self
+
+  if @examples.get(form) is some(numbers) { numbers } else { [] }
+}
+
 // Values, forms and genders have names that a template can spell.
 pub fn is_name(text: Str) -> Bool {
   not text.is_empty()
@@ -85,6 +95,24 @@ pub fn is_name(text: Str) -> Bool {
 }
 
 pub const name_rule = "needs a name made of ASCII letters, digits, _ and -."
+
+const max_examples = 4
+
+// Decimals are only used for a form that no whole number takes.
+fn Language.find_examples(self) -> Map<Text, List<Number>> {
+  wholes = List.filled_by(201, n => "{n}") + List.filled_by(7, n => "1000{"0".repeat(n)}")
+  tenths = List.filled_by(200, n => "{n / 10}.{n % 10}")
+
+  var examples = Map<Text, List<Number>>()
+  for written in wholes + tenths {
+    number = Number.parse(written) else panic("these are all plain digits")
+    edit found = examples.get_or_insert(@plural_form(number), [])
+    is_like_the_rest = found.all(earlier => earlier.fraction.size == number.fraction.size)
+    if found.size < max_examples and is_like_the_rest { found.push(number) }
+  }
+
+  examples
+}
 
 fn parse_rules(written: [PluralRule]) -> List<Rule> fails BadDefinition {
   var rules = List<Rule>()

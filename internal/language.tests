@@ -26,6 +26,14 @@ test "a gender that the language doesn't have is neutral" {
   expect Language.new(mimi).gender_form("female") == "neutral"
 }
 
+test "a form's examples are whole numbers if it has any" {
+  expect "{Language.new(zorvan).examples_of("lone")}" == "[1, 21, 31, 41]"
+  expect "{Language.new(zorvan).examples_of("part")}" == "[0.1, 0.2, 0.3, 0.4]"
+  expect "{Language.new(with_rule("two", "n = 2")).examples_of("two")}" == "[2]"
+  expect "{Language.new(with_rule("many", "i = 1000000")).examples_of("many")}" == "[1000000]"
+  expect Language.new(with_rule("rare", "n = 777")).examples_of("rare").is_empty()
+}
+
 test "listing 'other' or 'neutral' changes nothing" {
   expect Language.new(with_rule("other", " @integer 0, 2~16")).plural_forms == ["one", "other"]
   expect Language.new(Definition { ..mimi, genders: ["neutral"] }).gender_forms == ["neutral"]
