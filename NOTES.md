@@ -4,6 +4,9 @@
 - **What if a template in the fallback language is itself wrong?** There's then nothing to fall back
   on, so the whole load fails, and the service can keep the catalog that it had. The other choice
   would be to load the rest, and fail each time that message is sent.
+- **Does `{n} photos`, with no choice at all, count as missing its forms?** It does if the fallback
+  template's wording varies with `n`. If it doesn't, as in `{n} sheep`, nothing tells that from
+  `Page {n}`, so a translation with no choice is accepted.
 
 ## Rules that must always hold
 1. The wording agrees with the number that the reader sees, after rounding and with its decimals.

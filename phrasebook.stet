@@ -100,7 +100,9 @@ fn Catalog.add(edit self, translation: Translation) {
     return @leave_out(translation, "The message already has a template in this language.")
   }
 
-  parts = review(translation.template, message, entry.parameters, language, edit @problems)
+  original = entry.templates[@fallback]
+  parts =
+    review(translation.template, original, message, entry.parameters, language, edit @problems)
   if take parts is some(usable) { entry.templates[tag] = usable }
 }
 
@@ -142,7 +144,7 @@ fn load_messages(
     if entries.has(name) { refuse("The message is defined twice.", message: name) }
 
     parameters = load_parameters(message)
-    if review(message.template, name, parameters, language, edit problems) is some(parts) {
+    if review(message.template, [], name, parameters, language, edit problems) is some(parts) {
       entries[name] = Entry { parameters, templates: Map.of_pairs([(fallback, parts)]) }
     }
   }

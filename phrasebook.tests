@@ -57,6 +57,13 @@ test "a missing form means the whole message falls back, with the fallback's rul
   expect catalog.added("zv", "100021") == "en: She added 100,021 photos"
 }
 
+test "a translation with no plural forms falls back, unless its language has none" {
+  catalog = Catalog.load(source([translation("zv", `{n} pikov`), translation("mm", `{n} mi`)]))
+  expect catalog.problems().map(problem => problem.language) == ["zv"]
+  expect catalog.added("zv", "1") == "en: She added 1 photo"
+  expect catalog.added("mm", "1000") == "mm: 1000 mi"
+}
+
 test "a language that's unknown or has no translation falls back" {
   expect Catalog.load(source()).added(each("mm", "xx", ""), "1") == "en: She added 1 photo"
 }

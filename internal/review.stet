@@ -1,5 +1,6 @@
 // Takes one template from its bytes to either usable parts or a list of problems.
 
+import ./agreement { find_missing_choices }
 import ./checking { find_mistakes, is_complete }
 import ./language { Language }
 import ./parameter { Parameters }
@@ -15,9 +16,11 @@ pub data Problem {
   explanation: Text,
 }
 
-// Returns the template's parts if it can be used, and otherwise adds to `problems`.
+// Returns the template's parts if it can be used, and otherwise adds to `problems`. `original` is
+// the template that this one translates, and is empty for the fallback language's own.
 pub fn review(
   source: [u8],
+  original: [Part],
   message: Str,
   parameters: Parameters,
   language: Language,
@@ -39,6 +42,7 @@ pub fn review(
   }
 
   mistakes = find_mistakes(parts, parameters, language)
+    + find_missing_choices(parts, original, parameters, language)
   problems.append(locate(mistakes, text, origin))
   if mistakes.is_empty() { parts } else { none }
 }
