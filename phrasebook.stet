@@ -45,9 +45,10 @@ spec fn Entry.is_sound(self, fallback: Text, languages: Map<Text, Language>) -> 
 // A translation with a mistake doesn't make this fail. It's left out, and is listed in `problems`.
 export fn Catalog.load(source: Source) -> Catalog fails BadSource {
   languages = load_languages(source.languages)
-  entries = load_messages(source.messages, source.fallback, languages)
+  var problems = List<Problem>()
+  entries = load_messages(source.messages, source.fallback, languages, edit problems)
 
-  var catalog = Catalog { fallback: source.fallback, languages, entries, problems: [] }
+  var catalog = Catalog { fallback: source.fallback, languages, entries, problems }
   for translation in source.translations { catalog.add(translation) }
   catalog
 }
@@ -129,6 +130,7 @@ fn load_messages(
   messages: [Message],
   fallback: Text,
   languages: Map<Text, Language>,
+  edit problems: List<Problem>,
 ) -> Map<Text, Entry> fails BadSource {
   claim if succeeds {
     every _, entry in result { entry.is_sound(fallback, languages) }
@@ -138,7 +140,7 @@ fn load_messages(
     refuse("The fallback language isn't defined.", language: fallback)
   }
 
-  var entries = Map<Text, Entry>(), problems = List<Problem>()
+  var entries = Map<Text, Entry>()
   for message in messages {
     name = message.name
     if entries.has(name) { refuse("The message is defined twice.", message: name) }

@@ -64,6 +64,14 @@ test "a translation with no plural forms falls back, unless its language has non
   expect catalog.added("mm", "1000") == "mm: 1000 mi"
 }
 
+test "a template with a warning is still used, even the fallback's" {
+  messages = [message("added", `{n: one {{n}} other {some}}`)]
+  catalog = Catalog.load(Source { ..source([translation("mm", "mi")]), messages })
+  expect catalog.problems().map(problem => (problem.language, problem.is_warning))
+    == [("en", true), ("mm", true)]
+  expect catalog.added("mm", "1") == "mm: mi"
+}
+
 test "a language that's unknown or has no translation falls back" {
   expect Catalog.load(source()).added(each("mm", "xx", ""), "1") == "en: She added 1 photo"
 }

@@ -1,2 +1,2 @@
-#include "lib/phrasebook_rt.c"
-#include "lib/phrasebook_try.c"
+#include <phrasebook_rt.c>
+#include <phrasebook_try.c>

@@ -59,12 +59,15 @@ func TestTranslatorsMistakesAreReturned(t *testing.T) {
 		Translation{"added", "zv", "{n} {n: lone, part, other {pik}}\né {who: female, elder {{who}}}"},
 		Translation{"walked", "zv", "caf\xe9"},
 		Translation{"\xff", "", "x"},
+		Translation{"rated", "zv", "{stars: lone, part, other {{stars}}}"},
 	))
 	want := []Problem{
 		{Message: "added", Language: "zv", Line: 2, Column: 3,
 			Explanation: `The choice by "who" has no wording for "neutral". Add neutral {…}, for someone whose gender isn't known.`},
 		{Message: "walked", Language: "zv", Explanation: "This isn't UTF-8. Save it in that encoding."},
 		{Message: "\uFFFD", Explanation: "There's no such language."},
+		{Message: "rated", Language: "zv", Line: 1, Column: 1, IsWarning: true,
+			Explanation: `The original shows "album", but this never does. To show it, write {album}.`},
 	}
 	if err != nil || !slices.Equal(problems, want) {
 		t.Errorf("got %v, %v", problems, err)

@@ -2,9 +2,10 @@
 
 package phrasebook
 
+// #cgo CFLAGS: -I${SRCDIR}/lib
 // #cgo LDFLAGS: ${SRCDIR}/lib/libphrasebook.a
 // #include <stdlib.h>
-// #include "lib/phrasebook.h"
+// #include <phrasebook.h>
 import "C"
 
 import (
@@ -216,6 +217,7 @@ func goProblems(data **C.phrasebook_Problem, size C.size_t) []Problem {
 			Line:        int(p.line),
 			Column:      int(p.column),
 			Explanation: goString(&p.explanation),
+			IsWarning:   bool(p.is_warning),
 		}
 	}
 	return problems

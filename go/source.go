@@ -73,10 +73,15 @@ type Problem struct {
 	// Line and Column count from 1, in characters. They're 0 if it isn't at a place in a template.
 	Line, Column int
 	Explanation  string
+	// A warning doesn't keep its template from being used.
+	IsWarning bool
 }
 
 func (p Problem) String() string {
 	var place []string
+	if p.IsWarning {
+		place = append(place, "warning")
+	}
 	if p.Message != "" {
 		place = append(place, fmt.Sprintf("message %q", p.Message))
 	}

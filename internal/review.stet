@@ -5,6 +5,7 @@ import ./checking { find_mistakes, is_complete }
 import ./language { Language }
 import ./parameter { Parameters }
 import ./template { Part, Mistake, parse }
+import ./warnings { find_warnings }
 
 // `message` or `language` is empty if the problem isn't about one. `line` and `column` count from
 // 1, in characters, and are 0 if the problem isn't at a place in a template.
@@ -14,10 +15,12 @@ pub data Problem {
   line: Int = 0,
   column: Int = 0,
   explanation: Text,
+  // A warning doesn't keep its template from being used.
+  is_warning: Bool = false,
 }
 
-// Returns the template's parts if it can be used, and otherwise adds to `problems`. `original` is
-// the template that this one translates, and is empty for the fallback language's own.
+// Returns the template's parts if it can be used, and adds what it finds to `problems`. `original`
+// is the template that this one translates, and is empty for the fallback language's own.
 pub fn review(
   source: [u8],
   original: [Part],
@@ -43,8 +46,14 @@ pub fn review(
 
   mistakes = find_mistakes(parts, parameters, language)
     + find_missing_choices(parts, original, parameters, language)
-  problems.append(locate(mistakes, text, origin))
-  if mistakes.is_empty() { parts } else { none }
+  if not mistakes.is_empty() {
+    problems.append(locate(mistakes, text, origin))
+    return none
+  }
+
+  warnings = find_warnings(parts, original, parameters, language)
+  problems.append(locate(warnings, text, Problem { ..origin, is_warning: true }))
+  parts
 }
 
 // Puts mistakes in reading order, and finds their lines and columns in one pass over the text.

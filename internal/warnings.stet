@@ -1,0 +1,89 @@
+// Points out what's probably a slip, but may be meant, so it doesn't keep a template from being
+// used.
+
+import ./language { Language }
+import ./number { Decimals }
+import ./parameter { Parameters }
+import ./phrases { listed }
+import ./template { Part, Choice, Wording, Mistake }
+
+pub fn find_warnings(
+  parts: [Part],
+  original: [Part],
+  parameters: Parameters,
+  language: Language,
+) -> List<Mistake> {
+  var warnings = List<Mistake>()
+  for name, kind in parameters {
+    if shows(name, original) and not shows(name, parts) {
+      explanation =
+        "The original shows \"{name}\", but this never does. To show it, write \{{name}}."
+      warnings.push(Mistake { at: 0, explanation })
+    }
+
+    if kind is :number(decimals) {
+      warnings.append(find_hidden_numbers(name, decimals, parts, language))
+    }
+  }
+
+  warnings
+}
+
+// In English, "one" only means 1, so "a photo" will do. In other languages it may mean 21 too.
+fn find_hidden_numbers(
+  name: Str,
+  decimals: Decimals,
+  parts: [Part],
+  language: Language,
+) -> List<Mistake> {
+  var warnings = List<Mistake>()
+  if parts.any(part => part is :value(reference) and reference.name == name) { return warnings }
+
+  for part in parts {
+    :choice(choice) = part else continue
+    is_shown_in_some = choice.name == name and shows_in_any(name, choice)
+    for wording in choice.wordings {
+      if shows(name, wording.parts) {
+        warnings.append(find_hidden_numbers(name, decimals, wording.parts, language))
+      } else if is_shown_in_some {
+        numbers = examples_for(wording, choice, decimals, language)
+        explanation = "This wording is used for {listed(numbers)}, but doesn't show the number. "
+          + "To show it, write \{{name}}."
+        if numbers.size > 1 { warnings.push(Mistake { at: wording.at, explanation }) }
+      }
+    }
+  }
+
+  warnings
+}
+
+// Returns some numbers that would get this wording by their form.
+fn examples_for(
+  wording: Wording,
+  choice: Choice,
+  decimals: Decimals,
+  language: Language,
+) -> List<Text> {
+  var numbers = List<Text>()
+  for label in wording.labels {
+    :form(form) = label else continue
+    for number in language.examples_of(form) {
+      is_taken = choice.wordings.any(other => other.has_exact(number))
+      if number.rounded(decimals) == number and not is_taken { numbers.push("{number}") }
+    }
+  }
+
+  numbers
+}
+
+fn shows(name: Str, parts: [Part]) -> Bool {
+  parts.any(part => match part {
+    :text(_) => false
+    :value(reference) => reference.name == name
+    :choice(choice) => shows_in_any(name, choice)
+  })
+}
+
+fn shows_in_any(name: Str, choice: Choice) -> Bool {
+  choice.wordings.any(wording => shows(name, wording.parts))
+}

@@ -1,0 +1,31 @@
+import ./fixtures { english, zorvan, parameters }
+import ./language { Definition }
+import ./template { parse }
+
+fn warnings(definition: Definition, source: Str, original: Str = "") -> List<Text> {
+  found = find_warnings(parse(source), parse(original), parameters, Language.new(definition))
+  found.map(warning => "{warning.at}: {warning.explanation}")
+}
+
+test "a value that the original shows is missed" {
+  expect warnings(english, `{who} {n: one, other {# photos}}`, original: `{who}: {n}`)
+    == [`0: The original shows "n", but this never does. To show it, write {n}.`]
+}
+
+test "wording that hides a number is pointed out if it stands for several" {
+  expect warnings(zorvan, `{who: neutral {{n: lone {a pik} part, few, other {{n} pikov}}}}`) == [
+    `19: This wording is used for 1, 21, 31 and 41, but doesn't show the number. `
+      + `To show it, write {n}.`,
+  ]
+}
+
+test "it's left alone if it stands for one number, or for none that can be shown" {
+  expect warnings(english, `{n: =0 {none} one {a photo} other {{n} photos}}`).is_empty()
+  expect warnings(zorvan, `{n: part {a bit} lone, few, other {{n} pikov}}`).is_empty()
+  expect warnings(zorvan, `{n: =21, =31, =41 {{n}} lone {a} part, few, other {{n}}}`).is_empty()
+}
+
+test "it's left alone if the number is shown beside the choice, or in none of it" {
+  expect warnings(zorvan, `{n}: {n: lone {it} part, few, other {all {n}}}`).is_empty()
+  expect warnings(zorvan, `{n: lone {pik} part, few, other {pikov}}`).is_empty()
+}
