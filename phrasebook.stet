@@ -1,5 +1,8 @@
 // Checks translators' templates, and fills them in.
 
+// A panic while loading would cost the service every template, and not just the one at fault.
+must only panic explicitly
+
 import ./internal/argument { Argument, BadArgument, are_valid, present_all }
 import ./internal/checking { is_complete }
 import ./internal/filling { fill, filled, complete_templates_can_be_filled }
