@@ -107,7 +107,9 @@ fn Catalog.add(edit self, translation: Translation) {
   original = entry.templates[@fallback]
   parts =
     review(translation.template, original, message, entry.parameters, language, edit @problems)
-  if take parts is some(usable) { entry.templates[tag] = usable }
+
+  // A copy has none of the spare room that the parser's lists grew with.
+  if parts is some(usable) { entry.templates[tag] = copy usable }
 }
 
 fn Catalog.leave_out(edit self, translation: Translation, explanation: Str) {
