@@ -16,3 +16,18 @@
    with its own plural rules and digit grouping.
 5. A name appears exactly as it was typed, even if it looks like template syntax.
 6. Nothing that a translator writes can crash the service or spoil another template.
+
+## Other rules
+- A half rounds away from zero, and a number that rounds to zero has no minus sign.
+- Tags, genders and names are compared exactly. So "pt-BR" doesn't find "pt", and "Female" is neutral.
+- The names of values, forms and genders are made of ASCII letters, digits, `_` and `-`.
+- A choice needs all of its language's forms, even one that the message's decimals rule out.
+- Of two translations of a message into one language, the first that has no mistakes is used, and any
+  after it is reported. One into the fallback language is reported too.
+- Only the first mistake in a template's syntax is reported, and warnings wait until it has no mistakes.
+- Explanations are in English.
+- Every value that a message takes has to be given, even if the reader's template doesn't use it.
+  Other values are ignored, unless they're a zero `Value` or aren't UTF-8.
+- A name or a text that isn't UTF-8 is an error, since it couldn't be shown as it was typed.
+- Nothing is escaped for HTML or isolated for right-to-left text. That's left to delivery.
+- A language is refused if its numbers could be misread, as when its two separators are the same.
