@@ -104,11 +104,7 @@ fn remainder(digits: [Digit], modulus: Modulus) -> Int {
   claim result == value_of(digits) % modulus
 
   var left = 0
-  for at, digit in digits {
-    invariant left == value_of(digits[..at]) % modulus
-
-    left = Int((i128(left) * 10 + digit) % modulus)
-  }
+  for digit in digits { left = Int((i128(left) * 10 + digit) % modulus) }
 
   left
 }
@@ -117,15 +113,7 @@ fn to_int(digits: [Digit]) -> Int? {
   claim if result is some(n) { n == value_of(digits) } else { value_of(digits) > Int.max_value() }
 
   var value: Int? = 0
-  for at, digit in digits {
-    invariant if value is some(n) {
-      n == value_of(digits[..at])
-    } else {
-      value_of(digits[..at]) > Int.max_value()
-    }
-
-    value = value?.checked_mul(10)?.checked_add(digit)
-  }
+  for digit in digits { value = value?.checked_mul(10)?.checked_add(digit) }
 
   value
 }

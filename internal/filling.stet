@@ -43,9 +43,7 @@ pub fn fill(edit out: Text, parts: [Part], fillers: Fillers) {
   claim out.bytes == (old out).bytes + filled(parts, fillers)
   claim never panics except ["deep recursion"]
 
-  for at, part in parts {
-    invariant out.bytes == (old out).bytes + filled(parts[..at], fillers)
-
+  for part in parts {
     match part {
       :text(text) => out.add(text)
       :value(reference) => out.add(fillers[reference.name].text)
