@@ -2,7 +2,7 @@
 // Unicode's CLDR, so that a real language's rules can be copied from there.
 
 import scan
-import ./number { Number, Digit, without_trailing_zeros }
+import ./number { Number, Digit, value_of, without_trailing_zeros }
 
 // It holds if all the relations in one of the alternatives do.
 pub type Condition { alternatives: List<List<Relation>> }
@@ -65,13 +65,6 @@ spec fn Relation.is_true_of(self, number: Number) -> Bool {
   // A range has only whole numbers in it, so 1.5 isn't in 1..2.
   is_whole = @operand != :size or every digit in number.fraction { digit == 0 }
   @is_negated != (is_whole and any range in @ranges { range.low <= value <= range.high })
-}
-
-spec fn value_of(digits: [Digit]) -> Int {
-  claim result >= 0
-
-  last = digits.last() else return 0
-  value_of(digits[..digits.size - 1]) * 10 + last
 }
 
 fn Relation.holds(self, number: Number) -> Bool {

@@ -3,18 +3,30 @@
 
 pub type Digit = u8 where it <= 9
 
-// `whole` has at least one digit, and no zeros in front. Zero is never negative.
 pub type Number {
   pub readonly is_negative: Bool,
   pub readonly whole: List<Digit>,
   pub readonly fraction: List<Digit>,
 }
+  // `whole` has at least one digit, and no zeros in front. Zero is never negative.
+  claim @whole == [0] or (@whole.size > 0 and @whole[0] != 0)
+  claim not (@is_negative and is_zero(@whole) and is_zero(@fraction))
 
 // How many decimals are shown. Zeros at the end are dropped, down to `min`.
 pub data Decimals { min: u8, max: u8 }
 
 // Reads digits with an optional minus sign and decimal point, as in "-12.50".
 pub fn Number.parse(text: Str) -> Number? {
+  claim (result is not none) == is_plain_number(text.bytes)
+
+  // All that's lost is any zeros in front, and the sign of a zero.
+  claim if result is some(number) {
+    value_of(number.whole) == value_of(as_digits(whole_of(text.bytes)))
+      and number.fraction == as_digits(fraction_of(text.bytes) else [])
+      and number.is_negative
+        == (text.starts_with("-") and not (is_zero(number.whole) and is_zero(number.fraction)))
+  }
+
   (whole, fraction) = text.trim_prefix("-").cut('.')
   fraction_digits = if fraction is some(written) { try parse_digits(written) } else { [] }
   normalized(text.starts_with("-"), try parse_digits(whole), fraction_digits)
@@ -33,6 +45,36 @@ pub fn Number.rounded(self, decimals: Decimals) -> Number {
   fraction.truncate(without_trailing_zeros(fraction).size)
   fraction.grow_to(decimals.min, 0)
   normalized(@is_negative, whole, fraction)
+}
+
+pub spec fn value_of(digits: [Digit]) -> Int {
+  claim result >= 0
+  claim (result == 0) == is_zero(digits)
+
+  last = digits.last() else return 0
+  value_of(digits[..digits.size - 1]) * 10 + last
+}
+
+pub spec fn is_zero(digits: [Digit]) -> Bool {
+  every digit in digits { digit == 0 }
+}
+
+pub spec fn is_plain_number(text: [u8]) -> Bool {
+  are_digits(whole_of(text)) and if fraction_of(text) is some(fraction) { are_digits(fraction) }
+}
+
+spec fn whole_of(text: [u8]) -> [u8] {
+  text[if text.first() == '-' { 1 } else { 0 }..text.find('.') else text.size]
+}
+
+spec fn fraction_of(text: [u8]) -> [u8]? { text[try text.find('.') + 1..] }
+
+spec fn are_digits(text: [u8]) -> Bool {
+  text.size > 0 and every byte in text { '0' <= byte <= '9' }
+}
+
+spec fn as_digits(text: [u8]) -> [Digit] {
+  text.map(byte => Digit(if '0' <= byte <= '9' { byte - '0' } else { 0 }))
 }
 
 Number is Shown {
@@ -59,6 +101,9 @@ pub fn without_trailing_zeros(digits: [Digit]) -> [Digit] {
 }
 
 fn parse_digits(text: Str) -> List<Digit>? {
+  claim (result is not none) == are_digits(text.bytes)
+  claim if result is some(digits) { digits == as_digits(text.bytes) }
+
   if text.is_empty() { return none }
 
   var digits = List<Digit>()
@@ -71,7 +116,11 @@ fn parse_digits(text: Str) -> List<Digit>? {
 }
 
 fn normalized(is_negative: Bool, take whole: List<Digit>, take fraction: List<Digit>) -> Number {
+  claim value_of(result.whole) == value_of(old whole) and result.fraction == old fraction
+  claim result.is_negative == (is_negative and not (is_zero(old whole) and is_zero(old fraction)))
+
   if whole.find_where(digit => digit != 0) is some(first) {
+    proof zeros_in_front_add_nothing(whole, first)
     whole.remove_range(0, first)
     return Number { is_negative, whole, fraction }
   }
@@ -91,4 +140,10 @@ fn increment(edit digits: [Digit]) -> Bool {
   }
 
   true
+}
+
+proof fn zeros_in_front_add_nothing(digits: [Digit], count: Int) {
+  require 0 <= count <= digits.size, is_zero(digits[..count])
+
+  claim value_of(digits[count..]) == value_of(digits)
 }
