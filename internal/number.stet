@@ -1,6 +1,8 @@
 // Numbers as a reader sees them. They're kept as decimal digits, since 1 and 1.0 can take different
 // wording, and so that no number is too large or is changed by a conversion to binary.
 
+part proofs/number
+
 pub type Digit = u8 where it <= 9
 
 pub type Number {
@@ -36,15 +38,48 @@ pub fn Number.parse(text: Str) -> Number? {
 pub fn Number.rounded(self, decimals: Decimals) -> Number {
   claim result.fraction.size >= decimals.min
   claim result.fraction.size <= max(decimals.min, decimals.max)
+  claim result.fraction.size == decimals.min or result.fraction.last() != 0
+
+  // It's the nearest number that has `max` decimals.
+  claim result.units(decimals.max) == (@units(Int(decimals.max) + 1) + 5) / 10
+  claim result.is_negative == (@is_negative and result.units(decimals.max) > 0)
+
+  // No reader is misled by more than half of the last place.
+  claim -5 < result.units(Int(decimals.max) + 1) - @units(Int(decimals.max) + 1) <= 5
 
   var whole = @whole, fraction = copy @fraction.first_items(decimals.max)
+  spec cut = fraction
+  proof later_digits_are_dropped(@whole, @fraction, cut, decimals.max)
   if @fraction.get(decimals.max) is some(next) and next >= 5 {
     if increment(edit fraction) and increment(edit whole) { whole.insert(0, 1) }
+    proof units_of_all_digits(@whole, cut, cut.size)
+    prove value_of(whole + fraction) == value_of(@whole + cut) + 1 by {
+      value_of_joined(whole, fraction)
+      value_of_joined(@whole, cut)
+      value_of_joined([1], whole[1..])
+    }
   }
 
+  prove units_of(value_of(whole), fraction, decimals.max)
+    == (@units(Int(decimals.max) + 1) + 5) / 10
   fraction.truncate(without_trailing_zeros(fraction).size)
   fraction.grow_to(decimals.min, 0)
+  proof no_units_in_zero(whole, fraction, decimals.max)
   normalized(@is_negative, whole, fraction)
+}
+
+// The number without its sign, in whole hundredths if `places` is 2. Later decimals are dropped.
+pub spec fn Number.units(self, places: Int) -> Int { units_of(value_of(@whole), @fraction, places) }
+
+spec fn units_of(whole: Int, fraction: [Digit], places: Int) -> Int {
+  claim if whole >= 0 { result >= 0 }
+
+  if places <= 0 { return whole }
+  units_of(whole, fraction, places - 1) * 10 + decimal(fraction, places - 1)
+}
+
+spec fn decimal(fraction: [Digit], at: Int) -> Int {
+  if 0 <= at < fraction.size { fraction[at] } else { 0 }
 }
 
 pub spec fn value_of(digits: [Digit]) -> Int {
@@ -130,20 +165,19 @@ fn normalized(is_negative: Bool, take whole: List<Digit>, take fraction: List<Di
 
 // Adds one to the last digit, and returns whether that carries out of the first.
 fn increment(edit digits: [Digit]) -> Bool {
+  claim value_of(digits) + (if result { 10.power(digits.size) } else { 0 })
+    == value_of(old digits) + 1
+
   for at in reverse 0..digits.size {
     if digits[at] < 9 {
       digits[at] += 1
+      proof carries(old digits, digits, at)
       return false
     }
 
     digits[at] = 0
   }
 
+  proof nines(old digits)
   true
-}
-
-proof fn zeros_in_front_add_nothing(digits: [Digit], count: Int) {
-  require 0 <= count <= digits.size, is_zero(digits[..count])
-
-  claim value_of(digits[count..]) == value_of(digits)
 }
