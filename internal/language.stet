@@ -30,13 +30,15 @@ pub type Language {
 }
   claim @plural_forms.has(other_form) and @gender_forms.has(neutral_form)
   claim every rule in @rules { @plural_forms.has(rule.form) }
+  claim @style.is_clear()
 
 type Rule { form: Text, condition: Condition }
 
 pub data BadDefinition { explanation: Text }
 
 pub fn Language.new(definition: Definition) -> Language fails BadDefinition {
-  claim if succeeds { result.tag == definition.tag }
+  claim succeeds == definition.is_valid()
+  claim if succeeds { result.follows(definition) }
 
   if definition.tag.is_empty() { refuse("The language has no tag.") }
   if definition.style.flaw() is some(flaw) { refuse(flaw) }
@@ -55,6 +57,53 @@ pub fn Language.new(definition: Definition) -> Language fails BadDefinition {
   language = Language { tag, plural_forms, gender_forms, style, rules }
   Language { ..language, examples: language.find_examples() }
 }
+
+pub spec fn Definition.is_valid(self) -> Bool {
+  @tag.size > 0
+    and @style.is_clear()
+    and (every gender in @genders { is_name(gender) })
+    and are_valid(@plural_rules)
+}
+
+spec fn are_valid(rules: [PluralRule]) -> Bool {
+  every at, rule in rules {
+    is_name(rule.form)
+      and if rule.form == other_form {
+        has_no_condition(rule)
+      } else {
+        condition_of(rule) is not none
+          and every earlier in rules[..at] { earlier.form != rule.form }
+      }
+  }
+}
+
+// The language has just the forms, rules and number style that the service gave it.
+pub spec fn Language.follows(self, definition: Definition) -> Bool {
+  @tag == definition.tag
+    and @style == definition.style
+    and (every gender in definition.genders { @gender_forms.has(gender) })
+    and (every form in @gender_forms { form == neutral_form or definition.genders.has(form) })
+    and @plural_forms
+      == with_conditions(definition.plural_rules).map(rule => rule.form) + [other_form]
+    and are_read_from(@rules, definition.plural_rules)
+}
+
+spec fn with_conditions(written: [PluralRule]) -> [PluralRule] {
+  written.filter(rule => rule.form != other_form)
+}
+
+spec fn are_read_from(rules: [Rule], written: [PluralRule]) -> Bool {
+  rules.size == with_conditions(written).size and every at, rule in with_conditions(written) {
+    rules[at].form == rule.form and condition_of(rule) == rules[at].condition
+  }
+}
+
+spec fn condition_of(rule: PluralRule) -> Condition? {
+  if Condition.parse(rule.condition) returns condition { condition } else { none }
+}
+
+// CLDR lists "other" too, with nothing but samples.
+fn has_no_condition(rule: PluralRule) -> Bool { rule.condition.cut('@').0.is_blank() }
 
 // `displayed` has to be the number as the reader will see it.
 pub fn Language.plural_form(self, displayed: Number) -> Str {
@@ -79,6 +128,28 @@ pub fn Language.gender_form(self, gender: Str) -> Str {
   claim result == if @gender_forms.has(gender) { gender } else { neutral_form }
 
   if @gender_forms.has(gender) { gender } else { neutral_form }
+}
+
+// A number's form and a person's, in terms of what the service wrote.
+pub proof fn forms_are_as_defined(
+  language: Language,
+  definition: Definition,
+  displayed: Number,
+  gender: Str,
+) {
+  require language.follows(definition)
+
+  claim language.plural_form(displayed) == definition.form_of(displayed)
+  claim language.gender_form(gender)
+    == if definition.genders.has(gender) { gender } else { neutral_form }
+}
+
+spec fn Definition.form_of(self, displayed: Number) -> Text {
+  rules = with_conditions(@plural_rules)
+  first = rules.find_where(
+    rule => condition_of(rule) is some(condition) and condition.is_true_of(displayed)
+  )
+  if first is some(at) { rules[at].form } else { other_form }
 }
 
 // Returns a few numbers that take this plural form. A form for rare numbers may have none.
@@ -115,8 +186,13 @@ fn Language.find_examples(self) -> Map<Text, List<Number>> {
 }
 
 fn parse_rules(written: [PluralRule]) -> List<Rule> fails BadDefinition {
+  claim succeeds == are_valid(written)
+  claim if succeeds { are_read_from(result, written) }
+
   var rules = List<Rule>()
-  for rule in written {
+  for at, rule in written {
+    invariant are_valid(written[..at]) and are_read_from(rules, written[..at])
+
     form = rule.form
     if not is_name(form) { refuse("The plural form \"{form}\" {name_rule}") }
     if rules.any(earlier => earlier.form == form) {
@@ -124,8 +200,7 @@ fn parse_rules(written: [PluralRule]) -> List<Rule> fails BadDefinition {
     }
 
     if form == other_form {
-      // CLDR lists this form too, with nothing but samples.
-      if rule.condition.cut('@').0.is_blank() { continue }
+      if has_no_condition(rule) { continue }
       refuse("The plural form \"other\" can't have a condition. It takes every number that's left.")
     }
 
