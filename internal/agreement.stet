@@ -1,8 +1,10 @@
 // Catches a template that has no plural forms at all where it needs them, such as "{n} photos".
 
+import ./argument { Fillers }
+import ./filling { chosen, has_all_it_needs }
 import ./language { Language }
 import ./parameter { Parameters }
-import ./template { Part, Mistake }
+import ./template { Part, Choice, Wording, Mistake }
 
 // A number needs forms if wording varies with it, in this template or in `original`, which is the
 // fallback language's. Nothing else tells "{n} photos" from "Page {n}".
@@ -12,6 +14,8 @@ pub fn find_missing_choices(
   parameters: Parameters,
   language: Language,
 ) -> List<Mistake> {
+  claim result.is_empty() == has_needed_choices(parts, original, parameters, language)
+
   var mistakes = List<Mistake>()
   if language.plural_forms.size == 1 { return mistakes }
 
@@ -29,7 +33,60 @@ pub fn find_missing_choices(
   mistakes
 }
 
+pub spec fn has_needed_choices(
+  parts: [Part],
+  original: [Part],
+  parameters: Parameters,
+  language: Language,
+) -> Bool {
+  every name, kind in parameters {
+    if kind is :number(_) and needs_choice(name, parts, original, language) {
+      not can_be_bare(name, parts)
+    }
+  }
+}
+
+pub spec fn needs_choice(name: Str, parts: [Part], original: [Part], language: Language) -> Bool {
+  language.plural_forms.size != 1
+    and (tells_forms_apart(name, original) or tells_forms_apart(name, parts))
+}
+
+// Somewhere, a choice by this number has separate wordings for two forms.
+spec fn tells_forms_apart(name: Str, parts: [Part]) -> Bool {
+  any part in parts {
+    part is :choice(choice)
+      and ((choice.name == name and choice.wordings.count(wording => is_for_a_form(wording)) >= 2)
+        or any wording in choice.wordings { tells_forms_apart(name, wording.parts) })
+  }
+}
+
+spec fn is_for_a_form(wording: Wording) -> Bool {
+  any label in wording.labels { label is :form(_) }
+}
+
+// There's a way through the template that shows the number, and meets no choice by it.
+pub spec fn can_be_bare(name: Str, parts: [Part]) -> Bool {
+  can_avoid_choice(name, parts) and any part in parts {
+    match part {
+      :text(_) => false
+      :value(reference) => reference.name == name
+      :choice(choice) => any wording in choice.wordings { can_be_bare(name, wording.parts) }
+    }
+  }
+}
+
+pub spec fn can_avoid_choice(name: Str, parts: [Part]) -> Bool {
+  every part in parts {
+    if part is :choice(choice) {
+      choice.name != name
+        and any wording in choice.wordings { can_avoid_choice(name, wording.parts) }
+    }
+  }
+}
+
 fn varies_with(name: Str, parts: [Part]) -> Bool {
+  claim result == tells_forms_apart(name, parts)
+
   parts.any(part => {
     :choice(choice) = part else return false
     with_forms = choice.wordings.count(wording => wording.labels.any(label => label is :form(_)))
@@ -42,12 +99,18 @@ fn varies_with(name: Str, parts: [Part]) -> Bool {
 type Use = always_chosen_by | shown_without_choice(Size) | neither
 
 fn use_of(name: Str, parts: [Part]) -> Use {
+  claim (result != :always_chosen_by) == can_avoid_choice(name, parts)
+  claim (result is :shown_without_choice(_)) == can_be_bare(name, parts)
+
   uses = parts.map(part => use_in_part(name, part))
   if uses.has(:always_chosen_by) { return :always_chosen_by }
   uses.first_where(use => use is :shown_without_choice(_)) else :neither
 }
 
 fn use_in_part(name: Str, part: Part) -> Use {
+  claim (result != :always_chosen_by) == can_avoid_choice(name, [part])
+  claim (result is :shown_without_choice(_)) == can_be_bare(name, [part])
+
   match part {
     :text(_) => :neither
     :value(reference) => if reference.name == name {
@@ -62,4 +125,51 @@ fn use_in_part(name: Str, part: Part) -> Use {
       uses.first_where(use => use is :shown_without_choice(_)) else :neither
     }
   }
+}
+
+// Whatever the values, a reader who's shown the number also gets wording that was chosen by it.
+pub proof fn no_reader_sees_it_bare(name: Str, parts: [Part], fillers: Fillers) {
+  require has_all_it_needs(parts, fillers)
+
+  claim if not is_chosen_by(name, parts, fillers) {
+    can_avoid_choice(name, parts) and if is_shown(name, parts, fillers) { can_be_bare(name, parts) }
+  }
+
+  prove every part in parts {
+    if part is :choice(choice)
+        and index_for(choice, fillers) is some(index)
+        and not is_chosen_by(name, choice.wordings[index].parts, fillers) {
+      can_avoid_choice(name, choice.wordings[index].parts)
+        and if is_shown(name, choice.wordings[index].parts, fillers) {
+          can_be_bare(name, choice.wordings[index].parts)
+        }
+    }
+  } by {
+    if part is :choice(choice) and index_for(choice, fillers) is some(index) {
+      no_reader_sees_it_bare(name, choice.wordings[index].parts, fillers)
+    }
+  }
+}
+
+spec fn is_shown(name: Str, parts: [Part], fillers: Fillers) -> Bool {
+  any part in parts {
+    match part {
+      :text(_) => false
+      :value(reference) => reference.name == name
+      :choice(choice) => index_for(choice, fillers) is some(index)
+        and is_shown(name, choice.wordings[index].parts, fillers)
+    }
+  }
+}
+
+spec fn is_chosen_by(name: Str, parts: [Part], fillers: Fillers) -> Bool {
+  any part in parts {
+    part is :choice(choice)
+      and index_for(choice, fillers) is some(index)
+      and (choice.name == name or is_chosen_by(name, choice.wordings[index].parts, fillers))
+  }
+}
+
+spec fn index_for(choice: Choice, fillers: Fillers) -> Int? {
+  chosen(choice, try fillers.get(choice.name))
 }

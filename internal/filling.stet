@@ -27,7 +27,7 @@ pub spec fn filled(parts: [Part], fillers: Fillers) -> [u8] {
 }
 
 // Wording for the exact number comes before wording for its form.
-spec fn chosen(choice: Choice, filler: Filler) -> Int? {
+pub spec fn chosen(choice: Choice, filler: Filler) -> Int? {
   if filler.number is some(number)
       and choice.wordings.find_where(wording => wording.labels.has(:exact(number))) is some(index) {
     return index
