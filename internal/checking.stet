@@ -3,7 +3,7 @@
 import ./language { Language, neutral_form }
 import ./parameter { Kind, Parameters }
 import ./phrases { listed, quoted_list }
-import ./template { Part, Choice, Label, Mistake, is_space }
+import ./template { Part, Choice, Wording, Label, Mistake, is_space }
 
 // A complete template has wording for whatever values it's given.
 pub spec fn is_complete(parts: [Part], parameters: Parameters, language: Language) -> Bool {
@@ -30,8 +30,60 @@ pub spec fn has_wording(choice: Choice, form: Text) -> Bool {
   any wording in choice.wordings { wording.labels.has(:form(form)) }
 }
 
+// These are the only grounds on which this module refuses a template.
+pub spec fn is_correct(parts: [Part], parameters: Parameters, language: Language) -> Bool {
+  claim if result { is_complete(parts, parameters, language) }
+
+  are_right(parts, parameters, language) and not may_be_blank(parts)
+}
+
+spec fn are_right(parts: [Part], parameters: Parameters, language: Language) -> Bool {
+  claim if result { is_complete(parts, parameters, language) }
+
+  every part in parts {
+    match part {
+      :text(_) => true
+      :value(reference) => parameters.has(reference.name)
+      :choice(choice) => has_right_labels(choice, parameters, language)
+        and every wording in choice.wordings { are_right(wording.parts, parameters, language) }
+    }
+  }
+}
+
+// No form is missing, and no label is repeated or could never be chosen.
+spec fn has_right_labels(choice: Choice, parameters: Parameters, language: Language) -> Bool {
+  parameters.get(choice.name) is some(kind)
+    and has_every_form(choice, kind, language)
+    and are_live(labels_of(choice.wordings), kind, language)
+}
+
+spec fn labels_of(wordings: [Wording]) -> [Label] { wordings.flat_map(wording => wording.labels) }
+
+spec fn are_live(labels: [Label], kind: Kind, language: Language) -> Bool {
+  every at, label in labels {
+    can_be_chosen(label, kind, language) and not labels[..at].has(label)
+  }
+}
+
+spec fn can_be_chosen(label: Label, kind: Kind, language: Language) -> Bool {
+  match label {
+    :form(form) => kind.forms(language).has(form)
+    :exact(number) => kind is :number(decimals) and number.can_be_shown(decimals)
+  }
+}
+
+spec fn may_be_blank(parts: [Part]) -> Bool {
+  every part in parts {
+    match part {
+      :text(text) => every c in text.chars { is_space(c) }
+      :value(_) => false
+      :choice(choice) => any wording in choice.wordings { may_be_blank(wording.parts) }
+    }
+  }
+}
+
 pub fn find_mistakes(parts: [Part], parameters: Parameters, language: Language) -> List<Mistake> {
-  claim if result.is_empty() { is_complete(parts, parameters, language) }
+  claim result.is_empty() == is_correct(parts, parameters, language)
 
   var mistakes = check_parts(parts, parameters, language)
   if can_be_blank(parts) {
@@ -45,7 +97,7 @@ pub fn find_mistakes(parts: [Part], parameters: Parameters, language: Language) 
 }
 
 fn check_parts(parts: [Part], parameters: Parameters, language: Language) -> List<Mistake> {
-  claim if result.is_empty() { is_complete(parts, parameters, language) }
+  claim result.is_empty() == are_right(parts, parameters, language)
 
   var mistakes = List<Mistake>()
   for part in parts {
@@ -58,7 +110,13 @@ fn check_parts(parts: [Part], parameters: Parameters, language: Language) -> Lis
       }
       :choice(choice) => {
         mistakes.append(check_choice(choice, parameters, language))
-        for wording in choice.wordings {
+        spec had_none = mistakes.is_empty()
+        for index, wording in choice.wordings {
+          invariant mistakes.is_empty()
+            == (had_none and every done in choice.wordings[..index] {
+              are_right(done.parts, parameters, language)
+            })
+
           mistakes.append(check_parts(wording.parts, parameters, language))
         }
       }
@@ -69,9 +127,7 @@ fn check_parts(parts: [Part], parameters: Parameters, language: Language) -> Lis
 }
 
 fn check_choice(choice: Choice, parameters: Parameters, language: Language) -> List<Mistake> {
-  claim if result.is_empty() {
-    parameters.get(choice.name) is some(kind) and has_every_form(choice, kind, language)
-  }
+  claim result.is_empty() == has_right_labels(choice, parameters, language)
 
   (name, at) = (choice.name, choice.at)
   kind = parameters.get(name) else return [unknown_value(name, at, parameters)]
@@ -110,9 +166,18 @@ fn purpose(form: Str, kind: Kind, language: Language) -> Text {
 }
 
 fn check_labels(choice: Choice, kind: Kind, language: Language) -> List<Mistake> {
+  claim result.is_empty() == are_live(labels_of(choice.wordings), kind, language)
+
   var mistakes = List<Mistake>(), seen = Set<Label>()
-  for wording in choice.wordings {
+  spec var done: [Label] = []
+  for at, wording in choice.wordings {
+    invariant done == labels_of(choice.wordings[..at])
+    invariant mistakes.is_empty() == are_live(done, kind, language)
+    invariant every other: Label { seen.has(other) == done.has(other) }
+
     for label in wording.labels {
+      invariant mistakes.is_empty() == are_live(done, kind, language)
+
       if why_never_chosen(label, choice.name, kind, language) is some(explanation) {
         mistakes.push(Mistake { at: wording.at, explanation })
       } else if seen.has(label) {
@@ -121,6 +186,7 @@ fn check_labels(choice: Choice, kind: Kind, language: Language) -> List<Mistake>
       }
 
       seen.add(label)
+      spec done = done + [label]
     }
   }
 
@@ -128,6 +194,8 @@ fn check_labels(choice: Choice, kind: Kind, language: Language) -> List<Mistake>
 }
 
 fn why_never_chosen(label: Label, name: Str, kind: Kind, language: Language) -> Text? {
+  claim (result is none) == can_be_chosen(label, kind, language)
+
   if label is :exact(number) and kind is :number(decimals) {
     displayed = number.rounded(decimals)
     if displayed == number { return none }
@@ -150,6 +218,8 @@ fn unknown_value(name: Str, at: Size, parameters: Parameters) -> Mistake {
 }
 
 fn can_be_blank(parts: [Part]) -> Bool {
+  claim result == may_be_blank(parts)
+
   parts.all(part => match part {
     :text(text) => text.chars.all(is_space)
     :value(_) => false

@@ -44,6 +44,8 @@ pub fn Number.rounded(self, decimals: Decimals) -> Number {
   claim result.units(decimals.max) == (@units(Int(decimals.max) + 1) + 5) / 10
   claim result.is_negative == (@is_negative and result.units(decimals.max) > 0)
 
+  claim (result == self) == @can_be_shown(decimals)
+
   // No reader is misled by more than half of the last place.
   claim -5 < result.units(Int(decimals.max) + 1) - @units(Int(decimals.max) + 1) <= 5
 
@@ -66,6 +68,11 @@ pub fn Number.rounded(self, decimals: Decimals) -> Number {
   fraction.grow_to(decimals.min, 0)
   proof no_units_in_zero(whole, fraction, decimals.max)
   normalized(@is_negative, whole, fraction)
+}
+
+pub spec fn Number.can_be_shown(self, decimals: Decimals) -> Bool {
+  (@fraction.size == decimals.min or (@fraction.size > decimals.min and @fraction.last() != 0))
+    and every at in Int(decimals.max)..@fraction.size { @fraction[at] == 0 }
 }
 
 // The number without its sign, in whole hundredths if `places` is 2. Later decimals are dropped.
