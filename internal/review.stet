@@ -1,7 +1,7 @@
 // Takes one template from its bytes to either usable parts or a list of problems.
 
-import ./agreement { find_missing_choices }
-import ./checking { find_mistakes, is_complete }
+import ./agreement { find_missing_choices, has_needed_choices }
+import ./checking { find_mistakes, is_complete, is_correct }
 import ./language { Language }
 import ./parameter { Parameters }
 import ./template { Part, Mistake, parse }
@@ -32,6 +32,15 @@ pub fn review(
   claim if result is some(parts) { is_complete(parts, parameters, language) }
   claim problems.size >= (old problems).size
   claim if result is none { problems.size > (old problems).size }
+  claim result == usable(source, original, parameters, language)
+
+  // Earlier problems stay, and the new ones say whose they are and whether the template is used.
+  claim (old problems).is_prefix_of(problems)
+  claim every problem in problems[(old problems).size..] {
+    problem.message == message
+      and problem.language == language.tag
+      and problem.is_warning == (result is not none)
+  }
 
   origin = Problem { message, language: language.tag, explanation: "" }
   text = source.utf8() else {
@@ -56,9 +65,31 @@ pub fn review(
   parts
 }
 
+// A template's parts, if it has no mistakes.
+pub spec fn usable(
+  source: [u8],
+  original: [Part],
+  parameters: Parameters,
+  language: Language,
+) -> List<Part>? {
+  text = try source.utf8()
+  if parse(text) returns parts
+      and is_correct(parts, parameters, language)
+      and has_needed_choices(parts, original, parameters, language) {
+    parts
+  } else {
+    none
+  }
+}
+
 // Puts mistakes in reading order, and finds their lines and columns in one pass over the text.
 fn locate(mistakes: [Mistake], text: Str, origin: Problem) -> List<Problem> {
   claim result.size == mistakes.size
+  claim every problem in result {
+    problem.message == origin.message
+      and problem.language == origin.language
+      and problem.is_warning == origin.is_warning
+  }
 
   var problems = List<Problem>(), line = 1, column = 1, done: Size = 0
   for mistake in mistakes.sorted_by(mistake => mistake.at) {
