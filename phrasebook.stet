@@ -8,7 +8,7 @@ import ./internal/checking { is_complete }
 import ./internal/filling { fill, filled, complete_templates_can_be_filled }
 import ./internal/language { Definition, Language, is_name, name_rule }
 import ./internal/parameter { Kind, Parameters }
-import ./internal/review { Problem, review }
+import ./internal/review { Problem, review, usable }
 import ./internal/template { Part }
 
 pub data Source {
@@ -47,13 +47,91 @@ spec fn Entry.is_sound(self, fallback: Text, languages: Map<Text, Language>) -> 
 
 // A translation with a mistake doesn't make this fail. It's left out, and is listed in `problems`.
 export fn Catalog.load(source: Source) -> Catalog fails BadSource {
+  // Whether a source loads never depends on its translations.
+  claim succeeds
+    == (are_valid_languages(source.languages)
+      and are_valid_messages(source.messages, source.fallback, load_languages(source.languages)))
+
+  claim if succeeds {
+    result.fallback == source.fallback
+      and are_loaded_from(result.languages, source.languages)
+      and has_messages(result.entries, source.messages, source.fallback, result.languages)
+  }
+
   languages = load_languages(source.languages)
   var problems = List<Problem>()
   entries = load_messages(source.messages, source.fallback, languages, edit problems)
 
   var catalog = Catalog { fallback: source.fallback, languages, entries, problems }
   for translation in source.translations { catalog.add(translation) }
+
   catalog
+}
+
+spec fn are_valid_languages(definitions: [Definition]) -> Bool {
+  every at, definition in definitions {
+    definition.is_valid() and every earlier in definitions[..at] { earlier.tag != definition.tag }
+  }
+}
+
+spec fn are_loaded_from(languages: Map<Text, Language>, definitions: [Definition]) -> Bool {
+  (every definition in definitions {
+    languages.get(definition.tag) is some(language) and language.follows(definition)
+  })
+    and every tag, language in languages {
+      language.tag == tag and any definition in definitions { definition.tag == tag }
+    }
+}
+
+spec fn are_valid_messages(
+  messages: [Message],
+  fallback: Text,
+  languages: Map<Text, Language>,
+) -> Bool {
+  languages.get(fallback) is some(language) and every at, message in messages {
+    is_valid_message(message, language)
+      and every earlier in messages[..at] { earlier.name != message.name }
+  }
+}
+
+spec fn is_valid_message(message: Message, fallback: Language) -> Bool {
+  load_parameters(message) returns parameters
+    and usable(message.template, [], parameters, fallback) is not none
+}
+
+spec fn are_valid_parameters(listed: [Parameter]) -> Bool {
+  every at, parameter in listed {
+    is_name(parameter.name)
+      and (if parameter.kind is :number(decimals) { decimals.min <= decimals.max })
+      and every earlier in listed[..at] { earlier.name != parameter.name }
+  }
+}
+
+// Each message is under its own name, with its own values and fallback template, and there are no
+// others.
+spec fn has_messages(
+  entries: Map<Text, Entry>,
+  messages: [Message],
+  fallback: Text,
+  languages: Map<Text, Language>,
+) -> Bool {
+  languages.get(fallback) is some(language)
+    and (every message in messages {
+      entries.get(message.name) is some(entry)
+        and are_listed_in(entry.parameters, message.parameters)
+        and entry.templates.get(fallback)
+          == usable(message.template, [], entry.parameters, language)
+    })
+    and every name, _ in entries {
+      any message in messages { message.name == name }
+    }
+}
+
+spec fn are_listed_in(parameters: Parameters, listed: [Parameter]) -> Bool {
+  (every parameter in listed { parameters.get(parameter.name) == parameter.kind })
+    and every name, _ in parameters {
+      any parameter in listed { parameter.name == name }
+    }
 }
 
 export fn Catalog.problems(self) -> [Problem] { @problems }
@@ -97,6 +175,13 @@ export fn Catalog.format(self, message: Str, language: Str, arguments: [Argument
 }
 
 fn Catalog.add(edit self, translation: Translation) {
+  claim @fallback == old @fallback and identical(@languages, old @languages)
+  claim every name: Text { @entries.has(name) == (old @entries).has(name) }
+  claim every name, entry in old @entries {
+    identical(@entries[name].parameters, entry.parameters)
+      and @entries[name].templates.get(@fallback) == entry.templates.get(@fallback)
+  }
+
   (message, tag) = (translation.message, translation.language)
   language = @languages.get(tag) else return @leave_out(translation, "There's no such language.")
   edit entry = @entries.get(message) else return @leave_out(translation, "There's no such message.")
@@ -121,8 +206,13 @@ fn Catalog.leave_out(edit self, translation: Translation, explanation: Str) {
 }
 
 fn load_languages(definitions: [Definition]) -> Map<Text, Language> fails BadSource {
+  claim succeeds == are_valid_languages(definitions)
+  claim if succeeds { are_loaded_from(result, definitions) }
+
   var languages = Map<Text, Language>()
-  for definition in definitions {
+  for at, definition in definitions {
+    invariant are_loaded_from(languages, definitions[..at])
+
     tag = definition.tag
     if languages.has(tag) { refuse("The language is defined twice.", language: tag) }
     languages[tag] = Language.new(definition) catch e { refuse(e.explanation, language: tag) }
@@ -141,12 +231,19 @@ fn load_messages(
     every _, entry in result { entry.is_sound(fallback, languages) }
   }
 
+  claim succeeds == are_valid_messages(messages, fallback, languages)
+  claim if succeeds { has_messages(result, messages, fallback, languages) }
+
   language = languages.get(fallback) else {
     refuse("The fallback language isn't defined.", language: fallback)
   }
 
   var entries = Map<Text, Entry>()
-  for message in messages {
+  for at, message in messages {
+    invariant entries.size <= at
+    invariant (entries.size == at) == are_valid_messages(messages[..at], fallback, languages)
+    invariant if entries.size == at { has_messages(entries, messages[..at], fallback, languages) }
+
     name = message.name
     if entries.has(name) { refuse("The message is defined twice.", message: name) }
 
@@ -161,8 +258,13 @@ fn load_messages(
 }
 
 fn load_parameters(message: Message) -> Parameters fails BadSource {
+  claim succeeds == are_valid_parameters(message.parameters)
+  claim if succeeds { are_listed_in(result, message.parameters) }
+
   var parameters = Parameters()
-  for parameter in message.parameters {
+  for at, parameter in message.parameters {
+    invariant are_listed_in(parameters, message.parameters[..at])
+
     name = parameter.name
     if not is_name(name) { refuse("The value \"{name}\" {name_rule}", message.name) }
     if parameters.has(name) {
