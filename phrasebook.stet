@@ -1,5 +1,7 @@
 // Checks translators' templates, and fills them in.
 
+part proofs/phrasebook
+
 // A panic while loading would cost the service every template, and not just the one at fault.
 must only panic explicitly
 
@@ -35,6 +37,7 @@ pub type Catalog {
 }
   // Every message can be sent, and no template that lacks a form is ever kept.
   claim every _, entry in @entries { entry.is_sound(@fallback, @languages) }
+  claim every tag, language in @languages { language.tag == tag }
 
 // A message's templates, by their languages' tags.
 type Entry { parameters: Parameters, templates: Map<Text, List<Part>> }
@@ -58,15 +61,227 @@ export fn Catalog.load(source: Source) -> Catalog fails BadSource {
       and has_messages(result.entries, source.messages, source.fallback, result.languages)
   }
 
+  // Each good translation is kept under its own message and language, and nothing else is.
+  claim if succeeds { result.has_translations(source.translations) }
+
+  // No translation is refused in silence.
+  claim if succeeds { result.reports_all(source.translations) }
+
   languages = load_languages(source.languages)
   var problems = List<Problem>()
   entries = load_messages(source.messages, source.fallback, languages, edit problems)
 
   var catalog = Catalog { fallback: source.fallback, languages, entries, problems }
-  for translation in source.translations { catalog.add(translation) }
+  for at, translation in source.translations {
+    spec before = catalog
+    catalog.add(translation)
+    proof one_more_translation(before, catalog, source.translations[..at], translation)
+  }
 
   catalog
 }
+
+export fn Catalog.problems(self) -> [Problem] { @problems }
+
+// `language` is the one that the text is in.
+pub data Formatted { text: Text, language: Text }
+pub type FormatError = unknown_message | bad_argument(BadArgument)
+
+export fn Catalog.format(self, message: Str, language: Str, arguments: [Argument]) -> Formatted
+    fails FormatError {
+  // Whether a message can be sent never depends on the language, or on its translator.
+  claim succeeds
+    == (@entries.get(message) is some(entry) and are_valid(arguments, entry.parameters))
+  claim if succeeds {
+    result.language == if @entries[message].templates.has(language) { language } else { @fallback }
+  }
+
+  // All of the text comes from one language's template, rules and number style.
+  claim if succeeds {
+    result.text.bytes == filled(
+      @entries[message].templates[result.language],
+      present_all(arguments, @entries[message].parameters, @languages[result.language]),
+    )
+  }
+
+  entry = @entries.get(message) else fail :unknown_message
+  tag: Str = if entry.templates.has(language) { language } else { @fallback }
+  fillers = present_all(arguments, entry.parameters, @languages[tag]) catch e {
+    fail :bad_argument(e)
+  }
+
+  var text = ""
+  proof complete_templates_can_be_filled(
+    entry.templates[tag],
+    fillers,
+    entry.parameters,
+    @languages[tag],
+  )
+  fill(edit text, entry.templates[tag], fillers)
+  Formatted { text, language: tag }
+}
+
+fn Catalog.add(edit self, translation: Translation) {
+  claim @comes_from(old self, translation)
+
+  (message, tag) = (translation.message, translation.language)
+  language = @languages.get(tag) else return @leave_out(translation, "There's no such language.")
+  edit entry = @entries.get(message) else return @leave_out(translation, "There's no such message.")
+  if entry.templates.has(tag) {
+    return @leave_out(translation, "The message already has a template in this language.")
+  }
+
+  original = entry.templates[@fallback]
+  parts =
+    review(translation.template, original, message, entry.parameters, language, edit @problems)
+
+  // A copy has none of the spare room that the parser's lists grew with.
+  if parts is some(usable) { entry.templates[tag] = copy usable }
+}
+
+// A translation fills its own place, if that's empty, and touches nothing else.
+spec fn Catalog.comes_from(self, before: Catalog, translation: Translation) -> Bool {
+  @fallback == before.fallback
+    and identical(@languages, before.languages)
+    and (every name, _ in @entries { before.entries.has(name) })
+    and (every name, entry in before.entries {
+      @entries.has(name)
+        and identical(@entries[name].parameters, entry.parameters)
+        and every tag: Text {
+          @entries[name].templates.get(tag)
+            == if name == translation.message
+                and tag == translation.language
+                and not entry.templates.has(tag) {
+                  before.parts_of(translation)
+                } else {
+                  entry.templates.get(tag)
+                }
+        }
+    })
+    and before.problems.is_prefix_of(@problems)
+    and (before.parts_of(translation) is not none or @reports(translation))
+}
+
+fn Catalog.leave_out(edit self, translation: Translation, explanation: Str) {
+  @problems.push(Problem {
+    message: translation.message,
+    language: translation.language,
+    explanation,
+  })
+}
+
+fn load_languages(definitions: [Definition]) -> Map<Text, Language> fails BadSource {
+  claim succeeds == are_valid_languages(definitions)
+  claim if succeeds { are_loaded_from(result, definitions) }
+
+  var languages = Map<Text, Language>()
+  for at, definition in definitions {
+    invariant are_loaded_from(languages, definitions[..at])
+
+    tag = definition.tag
+    if languages.has(tag) { refuse("The language is defined twice.", language: tag) }
+    languages[tag] = Language.new(definition) catch e { refuse(e.explanation, language: tag) }
+  }
+
+  languages
+}
+
+fn load_messages(
+  messages: [Message],
+  fallback: Text,
+  languages: Map<Text, Language>,
+  edit problems: List<Problem>,
+) -> Map<Text, Entry> fails BadSource {
+  claim if succeeds {
+    every _, entry in result { entry.is_sound(fallback, languages) }
+  }
+
+  claim succeeds == are_valid_messages(messages, fallback, languages)
+  claim if succeeds { has_messages(result, messages, fallback, languages) }
+  claim if succeeds {
+    every _, entry in result {
+      every tag, _ in entry.templates { tag == fallback }
+    }
+  }
+
+  language = languages.get(fallback) else {
+    refuse("The fallback language isn't defined.", language: fallback)
+  }
+
+  var entries = Map<Text, Entry>()
+  for at, message in messages {
+    invariant entries.size <= at
+    invariant (entries.size == at) == are_valid_messages(messages[..at], fallback, languages)
+    invariant if entries.size == at { has_messages(entries, messages[..at], fallback, languages) }
+
+    name = message.name
+    if entries.has(name) { refuse("The message is defined twice.", message: name) }
+
+    parameters = load_parameters(message)
+    if review(message.template, [], name, parameters, language, edit problems) is some(parts) {
+      entries[name] = Entry { parameters, templates: Map.of_pairs([(fallback, parts)]) }
+    }
+  }
+
+  if entries.size < messages.size { fail BadSource { problems } }
+  entries
+}
+
+fn load_parameters(message: Message) -> Parameters fails BadSource {
+  claim succeeds == are_valid_parameters(message.parameters)
+  claim if succeeds { are_listed_in(result, message.parameters) }
+
+  var parameters = Parameters()
+  for at, parameter in message.parameters {
+    invariant are_listed_in(parameters, message.parameters[..at])
+
+    name = parameter.name
+    if not is_name(name) { refuse("The value \"{name}\" {name_rule}", message.name) }
+    if parameters.has(name) {
+      refuse("The value \"{name}\" is listed twice.", message.name)
+    }
+
+    if parameter.kind is :number(decimals) and decimals.min > decimals.max {
+      refuse(
+        "The value \"{name}\" has a minimum of decimals that's above its maximum.",
+        message.name,
+      )
+    }
+
+    parameters[name] = parameter.kind
+  }
+
+  parameters
+}
+
+fn refuse(explanation: Str, message: Str = "", language: Str = "") -> never fails BadSource {
+  fail BadSource { problems: [Problem { message, language, explanation }] }
+}
+
+// A reader gets their own language just when someone wrote a good translation of that message into
+// it.
+pub proof fn readers_get_what_was_written(
+  source: Source,
+  message: Text,
+  language: Text,
+  arguments: [Argument],
+) {
+  claim if Catalog.load(source) returns catalog
+      and catalog.format(message, language, arguments) returns sent {
+    sent.language
+      == if (any translation in source.translations {
+        translation.message == message
+          and translation.language == language
+          and catalog.parts_of(translation) is not none
+      }) {
+        language
+      } else {
+        source.fallback
+      }
+  }
+}
+
+// The rest of this file defines the terms in the claims about loading.
 
 spec fn are_valid_languages(definitions: [Definition]) -> Bool {
   every at, definition in definitions {
@@ -134,156 +349,52 @@ spec fn are_listed_in(parameters: Parameters, listed: [Parameter]) -> Bool {
     }
 }
 
-export fn Catalog.problems(self) -> [Problem] { @problems }
-
-// `language` is the one that the text is in.
-pub data Formatted { text: Text, language: Text }
-pub type FormatError = unknown_message | bad_argument(BadArgument)
-
-export fn Catalog.format(self, message: Str, language: Str, arguments: [Argument]) -> Formatted
-    fails FormatError {
-  // Whether a message can be sent never depends on the language, or on its translator.
-  claim succeeds
-    == (@entries.get(message) is some(entry) and are_valid(arguments, entry.parameters))
-  claim if succeeds {
-    result.language == if @entries[message].templates.has(language) { language } else { @fallback }
-  }
-
-  // All of the text comes from one language's template, rules and number style.
-  claim if succeeds {
-    result.text.bytes == filled(
-      @entries[message].templates[result.language],
-      present_all(arguments, @entries[message].parameters, @languages[result.language]),
-    )
-  }
-
-  entry = @entries.get(message) else fail :unknown_message
-  tag: Str = if entry.templates.has(language) { language } else { @fallback }
-  fillers = present_all(arguments, entry.parameters, @languages[tag]) catch e {
-    fail :bad_argument(e)
-  }
-
-  var text = ""
-  proof complete_templates_can_be_filled(
-    entry.templates[tag],
-    fillers,
-    entry.parameters,
-    @languages[tag],
-  )
-  fill(edit text, entry.templates[tag], fillers)
-  Formatted { text, language: tag }
-}
-
-fn Catalog.add(edit self, translation: Translation) {
-  claim @fallback == old @fallback and identical(@languages, old @languages)
-  claim every name: Text { @entries.has(name) == (old @entries).has(name) }
-  claim every name, entry in old @entries {
-    identical(@entries[name].parameters, entry.parameters)
-      and @entries[name].templates.get(@fallback) == entry.templates.get(@fallback)
-  }
-
-  (message, tag) = (translation.message, translation.language)
-  language = @languages.get(tag) else return @leave_out(translation, "There's no such language.")
-  edit entry = @entries.get(message) else return @leave_out(translation, "There's no such message.")
-  if entry.templates.has(tag) {
-    return @leave_out(translation, "The message already has a template in this language.")
-  }
-
-  original = entry.templates[@fallback]
-  parts =
-    review(translation.template, original, message, entry.parameters, language, edit @problems)
-
-  // A copy has none of the spare room that the parser's lists grew with.
-  if parts is some(usable) { entry.templates[tag] = copy usable }
-}
-
-fn Catalog.leave_out(edit self, translation: Translation, explanation: Str) {
-  @problems.push(Problem {
-    message: translation.message,
-    language: translation.language,
-    explanation,
-  })
-}
-
-fn load_languages(definitions: [Definition]) -> Map<Text, Language> fails BadSource {
-  claim succeeds == are_valid_languages(definitions)
-  claim if succeeds { are_loaded_from(result, definitions) }
-
-  var languages = Map<Text, Language>()
-  for at, definition in definitions {
-    invariant are_loaded_from(languages, definitions[..at])
-
-    tag = definition.tag
-    if languages.has(tag) { refuse("The language is defined twice.", language: tag) }
-    languages[tag] = Language.new(definition) catch e { refuse(e.explanation, language: tag) }
-  }
-
-  languages
-}
-
-fn load_messages(
-  messages: [Message],
-  fallback: Text,
-  languages: Map<Text, Language>,
-  edit problems: List<Problem>,
-) -> Map<Text, Entry> fails BadSource {
-  claim if succeeds {
-    every _, entry in result { entry.is_sound(fallback, languages) }
-  }
-
-  claim succeeds == are_valid_messages(messages, fallback, languages)
-  claim if succeeds { has_messages(result, messages, fallback, languages) }
-
-  language = languages.get(fallback) else {
-    refuse("The fallback language isn't defined.", language: fallback)
-  }
-
-  var entries = Map<Text, Entry>()
-  for at, message in messages {
-    invariant entries.size <= at
-    invariant (entries.size == at) == are_valid_messages(messages[..at], fallback, languages)
-    invariant if entries.size == at { has_messages(entries, messages[..at], fallback, languages) }
-
-    name = message.name
-    if entries.has(name) { refuse("The message is defined twice.", message: name) }
-
-    parameters = load_parameters(message)
-    if review(message.template, [], name, parameters, language, edit problems) is some(parts) {
-      entries[name] = Entry { parameters, templates: Map.of_pairs([(fallback, parts)]) }
+spec fn Catalog.has_translations(self, translations: [Translation]) -> Bool {
+  every name, entry in @entries {
+    every tag: Text {
+      tag == @fallback or entry.templates.get(tag) == @first_good(translations, name, tag)
     }
   }
-
-  if entries.size < messages.size { fail BadSource { problems } }
-  entries
 }
 
-fn load_parameters(message: Message) -> Parameters fails BadSource {
-  claim succeeds == are_valid_parameters(message.parameters)
-  claim if succeeds { are_listed_in(result, message.parameters) }
-
-  var parameters = Parameters()
-  for at, parameter in message.parameters {
-    invariant are_listed_in(parameters, message.parameters[..at])
-
-    name = parameter.name
-    if not is_name(name) { refuse("The value \"{name}\" {name_rule}", message.name) }
-    if parameters.has(name) {
-      refuse("The value \"{name}\" is listed twice.", message.name)
-    }
-
-    if parameter.kind is :number(decimals) and decimals.min > decimals.max {
-      refuse(
-        "The value \"{name}\" has a minimum of decimals that's above its maximum.",
-        message.name,
-      )
-    }
-
-    parameters[name] = parameter.kind
+// Of the translations of one message into one language, this is the first that has no mistakes.
+spec fn Catalog.first_good(
+  self,
+  translations: [Translation],
+  message: Text,
+  language: Text,
+) -> List<Part>? {
+  claim (result is not none) == any translation in translations {
+    translation.message == message
+      and translation.language == language
+      and @parts_of(translation) is not none
   }
 
-  parameters
+  last = try translations.last()
+  if @first_good(translations[..translations.size - 1], message, language) is some(parts) {
+    return parts
+  }
+
+  if last.message == message and last.language == language { @parts_of(last) } else { none }
 }
 
-fn refuse(explanation: Str, message: Str = "", language: Str = "") -> never fails BadSource {
-  fail BadSource { problems: [Problem { message, language, explanation }] }
+// This is none if the translation has a mistake, or its message or its language is unknown.
+spec fn Catalog.parts_of(self, translation: Translation) -> List<Part>? {
+  opaque
+
+  entry = try @entries.get(translation.message)
+  language = try @languages.get(translation.language)
+  usable(translation.template, try entry.templates.get(@fallback), entry.parameters, language)
+}
+
+spec fn Catalog.reports_all(self, translations: [Translation]) -> Bool {
+  every translation in translations { @parts_of(translation) is not none or @reports(translation) }
+}
+
+spec fn Catalog.reports(self, translation: Translation) -> Bool {
+  any problem in @problems {
+    problem.message == translation.message
+      and problem.language == translation.language
+      and not problem.is_warning
+  }
 }
