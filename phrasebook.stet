@@ -50,6 +50,8 @@ spec fn Entry.is_sound(self, fallback: Text, languages: Map<Text, Language>) -> 
 
 // A translation with a mistake doesn't make this fail. It's left out, and is listed in `problems`.
 export fn Catalog.load(source: Source) -> Catalog fails BadSource {
+  claim terminates
+
   // Whether a source loads never depends on its translations.
   claim succeeds
     == (are_valid_languages(source.languages)
@@ -89,6 +91,9 @@ pub type FormatError = unknown_message | bad_argument(BadArgument)
 
 export fn Catalog.format(self, message: Str, language: Str, arguments: [Argument]) -> Formatted
     fails FormatError {
+  claim terminates
+  claim never panics except ["deep recursion"]
+
   // Whether a message can be sent never depends on the language, or on its translator.
   claim succeeds
     == (@entries.get(message) is some(entry) and are_valid(arguments, entry.parameters))

@@ -115,6 +115,8 @@ const letters = ascii_set_where(c => c is 'a'..='z')
 const numerals = ascii_set("0123456789")
 
 fn parse_relation(edit input: scan.Scanner) -> Relation {
+  claim input.remaining() <= (old input).remaining()
+
   _ = input.skip_to_token()
   start = input.offset()
   word = input.eat_word(letters)

@@ -51,6 +51,8 @@ const special = ascii_set(`{}\`)
 
 // Reads up to a } or the end. `room` is how many more choices may be put inside one another.
 fn parse_parts(edit input: scan.Scanner, room: Size) -> List<Part> fails Mistake {
+  claim if succeeds { input.remaining() <= (old input).remaining() }
+
   var parts = List<Part>()
   loop {
     text = parse_text(edit input)
@@ -63,6 +65,8 @@ fn parse_parts(edit input: scan.Scanner, room: Size) -> List<Part> fails Mistake
 }
 
 fn parse_text(edit input: scan.Scanner) -> Text fails Mistake {
+  claim if succeeds { input.remaining() <= (old input).remaining() }
+
   var text = ""
   loop {
     text.add(input.eat_until_one_of(special))
@@ -79,6 +83,8 @@ fn parse_text(edit input: scan.Scanner) -> Text fails Mistake {
 
 // Reads a value or a choice, after the { that's at `at`.
 fn parse_braces(edit input: scan.Scanner, at: Size, room: Size) -> Part fails Mistake {
+  claim if succeeds { input.remaining() <= (old input).remaining() }
+
   name = parse_word(edit input)
   if name.is_empty() {
     refuse(at, `A value's name has to follow this {. To show a brace, write \{.`)
@@ -111,6 +117,8 @@ fn parse_braces(edit input: scan.Scanner, at: Size, room: Size) -> Part fails Mi
 }
 
 fn parse_wording(edit input: scan.Scanner, room: Size) -> Wording fails Mistake {
+  claim if succeeds { input.remaining() < (old input).remaining() }
+
   at = input.offset()
   var label = parse_label(edit input), labels = List<Label>()
   while input.eat(",") { labels.push(replace(edit label, parse_label(edit input))) }
@@ -133,6 +141,8 @@ fn parse_wording(edit input: scan.Scanner, room: Size) -> Wording fails Mistake 
 }
 
 fn parse_label(edit input: scan.Scanner) -> Label fails Mistake {
+  claim if succeeds { input.remaining() <= (old input).remaining() }
+
   skip_spaces(edit input)
   at = input.offset()
   if input.eat("=") {
