@@ -51,6 +51,7 @@ spec fn Entry.is_sound(self, fallback: Text, languages: Map<Text, Language>) -> 
 // A translation with a mistake doesn't make this fail. It's left out, and is listed in `problems`.
 export fn Catalog.load(source: Source) -> Catalog fails BadSource {
   claim terminates
+  claim never panics except ["deep recursion"]
 
   // Whether a source loads never depends on its translations.
   claim succeeds

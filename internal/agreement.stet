@@ -4,7 +4,7 @@ import ./argument { Fillers }
 import ./filling { chosen, has_all_it_needs }
 import ./language { Language }
 import ./parameter { Parameters }
-import ./template { Part, Choice, Wording, Mistake }
+import ./template { Part, Choice, Wording, Mistake, has_place, point_into }
 
 // A number needs forms if wording varies with it, in this template or in `original`, which is the
 // fallback language's. Nothing else tells "{n} photos" from "Page {n}".
@@ -14,6 +14,7 @@ pub fn find_missing_choices(
   parameters: Parameters,
   language: Language,
 ) -> List<Mistake> {
+  claim point_into(result, parts)
   claim result.is_empty() == has_needed_choices(parts, original, parameters, language)
 
   var mistakes = List<Mistake>()
@@ -99,6 +100,7 @@ fn varies_with(name: Str, parts: [Part]) -> Bool {
 type Use = always_chosen_by | shown_without_choice(Size) | neither
 
 fn use_of(name: Str, parts: [Part]) -> Use {
+  claim if result is :shown_without_choice(at) { has_place(parts, at) }
   claim (result != :always_chosen_by) == can_avoid_choice(name, parts)
   claim (result is :shown_without_choice(_)) == can_be_bare(name, parts)
 
@@ -108,6 +110,7 @@ fn use_of(name: Str, parts: [Part]) -> Use {
 }
 
 fn use_in_part(name: Str, part: Part) -> Use {
+  claim if result is :shown_without_choice(at) { has_place([part], at) }
   claim (result != :always_chosen_by) == can_avoid_choice(name, [part])
   claim (result is :shown_without_choice(_)) == can_be_bare(name, [part])
 

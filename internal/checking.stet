@@ -3,7 +3,7 @@
 import ./language { Language, neutral_form }
 import ./parameter { Kind, Parameters }
 import ./phrases { listed, quoted_list }
-import ./template { Part, Choice, Wording, Label, Mistake, is_space }
+import ./template { Part, Choice, Wording, Label, Mistake, is_space, point_into }
 
 // A complete template has wording for whatever values it's given.
 pub spec fn is_complete(parts: [Part], parameters: Parameters, language: Language) -> Bool {
@@ -83,6 +83,7 @@ spec fn may_be_blank(parts: [Part]) -> Bool {
 }
 
 pub fn find_mistakes(parts: [Part], parameters: Parameters, language: Language) -> List<Mistake> {
+  claim point_into(result, parts)
   claim result.is_empty() == is_correct(parts, parameters, language)
 
   var mistakes = check_parts(parts, parameters, language)
@@ -97,6 +98,7 @@ pub fn find_mistakes(parts: [Part], parameters: Parameters, language: Language) 
 }
 
 fn check_parts(parts: [Part], parameters: Parameters, language: Language) -> List<Mistake> {
+  claim point_into(result, parts)
   claim result.is_empty() == are_right(parts, parameters, language)
 
   var mistakes = List<Mistake>()
@@ -127,6 +129,10 @@ fn check_parts(parts: [Part], parameters: Parameters, language: Language) -> Lis
 }
 
 fn check_choice(choice: Choice, parameters: Parameters, language: Language) -> List<Mistake> {
+  claim every mistake in result {
+    mistake.at == choice.at or choice.wordings.any(wording => wording.at == mistake.at)
+  }
+
   claim result.is_empty() == has_right_labels(choice, parameters, language)
 
   (name, at) = (choice.name, choice.at)

@@ -169,14 +169,18 @@ pub const name_rule = "needs a name made of ASCII letters, digits, _ and -."
 
 const max_examples = 4
 
-// Decimals are only used for a form that no whole number takes.
-fn Language.find_examples(self) -> Map<Text, List<Number>> {
+const candidates: List<Number> = list_candidates()
+
+fn list_candidates() -> List<Number> {
   wholes = List.filled_by(201, n => "{n}") + List.filled_by(7, n => "1000{"0".repeat(n)}")
   tenths = List.filled_by(200, n => "{n / 10}.{n % 10}")
+  (wholes + tenths).map(written => Number.parse(written) else panic("these are all plain digits"))
+}
 
+// Decimals are only used for a form that no whole number takes.
+fn Language.find_examples(self) -> Map<Text, List<Number>> {
   var examples = Map<Text, List<Number>>()
-  for written in wholes + tenths {
-    number = Number.parse(written) else panic("these are all plain digits")
+  for number in candidates {
     edit found = examples.get_or_insert(@plural_form(number), [])
     is_like_the_rest = found.all(earlier => earlier.fraction.size == number.fraction.size)
     if found.size < max_examples and is_like_the_rest { found.push(number) }

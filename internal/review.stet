@@ -4,7 +4,7 @@ import ./agreement { find_missing_choices, has_needed_choices }
 import ./checking { find_mistakes, is_complete, is_correct }
 import ./language { Language }
 import ./parameter { Parameters }
-import ./template { Part, Mistake, parse }
+import ./template { Part, Mistake, parse, places_are_characters }
 import ./warnings { find_warnings }
 
 // `message` or `language` is empty if the problem isn't about one. `line` and `column` count from
@@ -56,6 +56,7 @@ pub fn review(
   mistakes = find_mistakes(parts, parameters, language)
     + find_missing_choices(parts, original, parameters, language)
   if not mistakes.is_empty() {
+    proof places_are_characters(mistakes, parts, text)
     problems.append(locate(mistakes, text, origin))
     return none
   }
@@ -84,6 +85,8 @@ pub spec fn usable(
 
 // Puts mistakes in reading order, and finds their lines and columns in one pass over the text.
 fn locate(mistakes: [Mistake], text: Str, origin: Problem) -> List<Problem> {
+  proved require every mistake in mistakes { text.bytes.is_boundary(mistake.at) }
+
   claim result.size == mistakes.size
   claim every problem in result {
     problem.message == origin.message
@@ -92,9 +95,16 @@ fn locate(mistakes: [Mistake], text: Str, origin: Problem) -> List<Problem> {
   }
 
   var problems = List<Problem>(), line = 1, column = 1, done: Size = 0
-  for mistake in mistakes.sorted_by(mistake => mistake.at) {
-    passed = text.slice(done, mistake.at) else panic("a mistake is at a character of its template")
+  in_order = mistakes.sorted_by(mistake => mistake.at)
+  prove every mistake in in_order { text.bytes.is_boundary(mistake.at) }
+  for index, mistake in in_order {
+    invariant done == if index == 0 { 0 } else { in_order[index - 1].at }
+    invariant line <= done + 1 and column <= done + 1
+
+    passed = text.slice(done, mistake.at) else never
     for c in passed.chars {
+      invariant line + _rest.size <= mistake.at + 1 and column + _rest.size <= mistake.at + 1
+
       column += 1
       if c == '\n' {
         line += 1

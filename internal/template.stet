@@ -1,6 +1,8 @@
 // The syntax of templates, as in
 // `{actor} added {count: =0 {nothing} one {a photo} other {photos}}`.
 
+part proofs/template
+
 import scan
 import unicode
 import ./number { Number }
@@ -36,8 +38,44 @@ Label is Shown {
   }
 }
 
+// Whether a value, a choice or a wording starts at this offset.
+pub spec fn has_place(parts: [Part], at: Size) -> Bool {
+  any part in parts {
+    match part {
+      :text(_) => false
+      :value(reference) => reference.at == at
+      :choice(choice) => choice.at == at
+        or any wording in choice.wordings { wording.at == at or has_place(wording.parts, at) }
+    }
+  }
+}
+
+pub spec fn point_into(mistakes: [Mistake], parts: [Part]) -> Bool {
+  every mistake in mistakes { mistake.at == 0 or has_place(parts, mistake.at) }
+}
+
+// Every offset is at a character of the source.
+pub spec fn fit(parts: [Part], source: [u8]) -> Bool {
+  every part in parts {
+    match part {
+      :text(_) => true
+      :value(reference) => source.is_boundary(reference.at)
+      :choice(choice) => source.is_boundary(choice.at) and every wording in choice.wordings {
+        source.is_boundary(wording.at) and fit(wording.parts, source)
+      }
+    }
+  }
+}
+
+spec fn reads(input: scan.Scanner, source: [u8]) -> Bool {
+  input.text.bytes == source and input.rest.bytes == source[source.size - input.rest.size..]
+}
+
 // Stops at the first mistake, since what follows a misplaced brace can only be guessed at.
 pub fn parse(source: Str) -> List<Part> fails Mistake {
+  claim if succeeds { fit(result, source.bytes) }
+  claim if fails mistake { source.bytes.is_boundary(mistake.at) }
+
   var input = scan.new(source)
   parts = parse_parts(edit input, max_nesting)
   if not input.is_at_end() {
@@ -51,6 +89,11 @@ const special = ascii_set(`{}\`)
 
 // Reads up to a } or the end. `room` is how many more choices may be put inside one another.
 fn parse_parts(edit input: scan.Scanner, room: Size) -> List<Part> fails Mistake {
+  spec source = (old input).text.bytes
+  proved require reads(input, input.text.bytes)
+  claim reads(input, source)
+  claim if fails mistake { source.is_boundary(mistake.at) }
+  claim if succeeds { fit(result, source) }
   claim if succeeds { input.remaining() <= (old input).remaining() }
 
   var parts = List<Part>()
@@ -65,6 +108,10 @@ fn parse_parts(edit input: scan.Scanner, room: Size) -> List<Part> fails Mistake
 }
 
 fn parse_text(edit input: scan.Scanner) -> Text fails Mistake {
+  spec source = (old input).text.bytes
+  proved require reads(input, input.text.bytes)
+  claim reads(input, source)
+  claim if fails mistake { source.is_boundary(mistake.at) }
   claim if succeeds { input.remaining() <= (old input).remaining() }
 
   var text = ""
@@ -83,6 +130,12 @@ fn parse_text(edit input: scan.Scanner) -> Text fails Mistake {
 
 // Reads a value or a choice, after the { that's at `at`.
 fn parse_braces(edit input: scan.Scanner, at: Size, room: Size) -> Part fails Mistake {
+  spec source = (old input).text.bytes
+  proved require reads(input, input.text.bytes)
+  claim reads(input, source)
+  proved require input.text.bytes.is_boundary(at)
+  claim if fails mistake { source.is_boundary(mistake.at) }
+  claim if succeeds { fit([result], source) }
   claim if succeeds { input.remaining() <= (old input).remaining() }
 
   name = parse_word(edit input)
@@ -117,6 +170,11 @@ fn parse_braces(edit input: scan.Scanner, at: Size, room: Size) -> Part fails Mi
 }
 
 fn parse_wording(edit input: scan.Scanner, room: Size) -> Wording fails Mistake {
+  spec source = (old input).text.bytes
+  proved require reads(input, input.text.bytes)
+  claim reads(input, source)
+  claim if fails mistake { source.is_boundary(mistake.at) }
+  claim if succeeds { source.is_boundary(result.at) and fit(result.parts, source) }
   claim if succeeds { input.remaining() < (old input).remaining() }
 
   at = input.offset()
@@ -141,6 +199,10 @@ fn parse_wording(edit input: scan.Scanner, room: Size) -> Wording fails Mistake 
 }
 
 fn parse_label(edit input: scan.Scanner) -> Label fails Mistake {
+  spec source = (old input).text.bytes
+  proved require reads(input, input.text.bytes)
+  claim reads(input, source)
+  claim if fails mistake { source.is_boundary(mistake.at) }
   claim if succeeds { input.remaining() <= (old input).remaining() }
 
   skip_spaces(edit input)

@@ -5,7 +5,7 @@ import ./language { Language }
 import ./number { Decimals }
 import ./parameter { Parameters }
 import ./phrases { listed }
-import ./template { Part, Choice, Wording, Mistake }
+import ./template { Part, Choice, Wording, Mistake, point_into }
 
 pub fn find_warnings(
   parts: [Part],
@@ -13,6 +13,8 @@ pub fn find_warnings(
   parameters: Parameters,
   language: Language,
 ) -> List<Mistake> {
+  claim point_into(result, parts)
+
   var warnings = List<Mistake>()
   for name, kind in parameters {
     if shows(name, original) and not shows(name, parts) {
@@ -36,6 +38,8 @@ fn find_hidden_numbers(
   parts: [Part],
   language: Language,
 ) -> List<Mistake> {
+  claim point_into(result, parts)
+
   var warnings = List<Mistake>()
   if parts.any(part => part is :value(reference) and reference.name == name) { return warnings }
 
