@@ -60,3 +60,56 @@ test "choices can be 32 deep, and no deeper" {
   expect complaint(`{n:x{`.repeat(each(33, 100_000)))
     == "160: At most 32 choices can be inside one another."
 }
+
+// What the parser makes of a template isn't proved, so these write one out and read it back.
+type Word = n | who | a_2
+type Tag = word(Word) | exact(i8)
+type Sketch = plain(Text) | shown(Word) | chosen(SketchedChoice)
+type SketchedChoice { name: Word, wordings: List<SketchedWording> }
+type SketchedWording { first: Tag, more: List<Tag>, has_comma: Bool, inner: List<Sketch> }
+
+fn SketchedWording.labels(self, space: Str) -> List<Text> {
+  ([@first] + @more).map(tag => match tag {
+    :word(word) => "{space}{word.name}{space}"
+    :exact(n) => "{space}={space}{n}{space}"
+  })
+}
+
+// Text ends with an empty choice, since two texts side by side would be read as one.
+fn written(sketches: [Sketch], space: Str) -> Text {
+  pieces = sketches.map(sketch => match sketch {
+    :plain(text) => " {text.replace(`\`, `\\`).replace(`{`, `\{`).replace(`}`, `\}`)} \{end:}"
+    :shown(name) => "\{{space}{name.name}{space}}"
+    :chosen(choice) => {
+      wordings = choice.wordings.map(wording => {
+        comma = if wording.has_comma { "," } else { "" }
+        "{wording.labels(space).join(",")}\{{written(wording.inner, space)}}{space}{comma}"
+      })
+
+      "\{{space}{choice.name.name}{space}:{wordings.join("")}{space}}"
+    }
+  })
+
+  pieces.join("")
+}
+
+fn expected_outline(sketches: [Sketch]) -> Text {
+  pieces = sketches.map(sketch => match sketch {
+    :plain(text) => "< {text} > end()"
+    :shown(name) => "{name.name}"
+    :chosen(choice) => {
+      wordings = choice.wordings.map(wording => {
+        "{wording.labels("").join("|")}: {expected_outline(wording.inner)}"
+      })
+
+      "{choice.name.name}({wordings.join("; ")})"
+    }
+  })
+
+  pieces.join(" ")
+}
+
+test "a generated template is read as it was written" (sketches: List<Sketch>) {
+  space = each("", " ", "\r\n\t\u{a0}\u{200f}")
+  expect outline(parse(written(sketches, space))) == expected_outline(sketches)
+}
