@@ -40,9 +40,30 @@ func TestWordingAgreesWithTheDisplayedNumber(t *testing.T) {
 	expectText(t, c, "added", "zv", added("Ann", "female", 1234), "zv: Ann sela 1234 pikov")
 }
 
+func TestLanguageAndTemplatesArriveUnchanged(t *testing.T) {
+	source := testSource()
+	source.Fallback = "zv"
+	source.Languages[1].GroupSeparator = "\u00a0"
+	source.Messages = source.Messages[1:2]
+	source.Messages[0].Template = " {far} {far: part {vel} lone {va} other {vov}}\n"
+	source.Translations = []Translation{{"walked", "en", "\t{far} {far: one {mile} other {miles}} "}}
+
+	c := mustLoad(t, source)
+	values := Values{"far": Decimal("-1234567.891")}
+	expectText(t, c, "walked", "xx", values, "zv:  −12\u00a034\u00a0567,89 vel\n")
+	expectText(t, c, "walked", "en", values, "en: \t-1,234,567.89 miles ")
+}
+
+func TestTagsAreComparedExactly(t *testing.T) {
+	c := mustLoad(t, testSource(addedInZorvan))
+	for _, language := range []string{"zv-BR", "ZV", "zv ", "zv\xff"} {
+		expectText(t, c, "added", language, added("Ann", "", 1), "en: Ann added 1 photo")
+	}
+}
+
 func TestUnknownGenderIsNeutral(t *testing.T) {
 	c := mustLoad(t, testSource(addedInZorvan))
-	for _, gender := range []string{"", "male", "neutral", "\xff"} {
+	for _, gender := range []string{"", "male", "neutral", "\xff", "Female", "female ", "elder\xff"} {
 		expectText(t, c, "added", "zv", added("Kim", gender, 1), "zv: Kim sel 1 pik")
 	}
 }
@@ -63,7 +84,13 @@ func TestNamesAreExact(t *testing.T) {
 	c := mustLoad(t, testSource())
 	for _, name := range []string{"", "{n}", "{n: other {x}}", `}\{`, "%s", " a\x00\n", "e\u0301\u202e"} {
 		expectText(t, c, "added", "en", added(name, "", 1), "en: "+name+" added 1 photo")
+		expectText(t, c, "rated", "en", Values{"album": Text(name), "stars": Int(2)}, "en: "+name+": 2.0 stars")
 	}
+}
+
+func TestOtherValuesAreIgnored(t *testing.T) {
+	values := Values{"far": Int(2), "Far": Int(1), "\xff": Decimal("none"), "": Text("")}
+	expectText(t, mustLoad(t, testSource()), "walked", "en", values, "en: 2 miles")
 }
 
 func TestCallersMistakesAreErrors(t *testing.T) {
@@ -80,6 +107,7 @@ func TestCallersMistakesAreErrors(t *testing.T) {
 		{"walked", Values{"far": Float(math.NaN())}, ErrNotANumber},
 		{"walked", Values{"far": Float(math.Inf(1))}, ErrNotANumber},
 		{"added", added("caf\xe9", "", 1), ErrNotUTF8},
+		{"rated", Values{"album": Text("caf\xe9"), "stars": Int(1)}, ErrNotUTF8},
 	} {
 		if got, err := c.Format(test.message, "en", test.values); got.Text != "" || !errors.Is(err, test.want) {
 			t.Errorf("%v: got %q, %v", test, got, err)
