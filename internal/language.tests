@@ -54,3 +54,12 @@ test "a bad definition is refused, with the reason" {
   expect complaint(with_rule("two", "n is 2"))
     == "The rule for \"two\" can't be read at column 3: expected = or !=."
 }
+
+// The claims about definitions and messages rely on `is_name`, so they'd share a slip in it.
+test "a name has only ASCII letters, digits, _ and -" {
+  allowed = "abcdefghijklmnopqrstuvwxyzABCDEFGHIJKLMNOPQRSTUVWXYZ0123456789_-"
+  for code in 0..=255 {
+    c = "{Char(u8(code))}"
+    expect [c, "a{c}", "{c}a"].all(name => is_name(name) == allowed.contains(c))
+  }
+}
