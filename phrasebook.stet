@@ -84,7 +84,11 @@ export fn Catalog.load(source: Source) -> Catalog fails BadSource {
   catalog
 }
 
-export fn Catalog.problems(self) -> [Problem] { @problems }
+export fn Catalog.problems(self) -> [Problem] {
+  claim result == @problems
+
+  @problems
+}
 
 // `language` is the one that the text is in.
 pub data Formatted { text: Text, language: Text }
