@@ -5,8 +5,11 @@
   on, so the whole load fails, and the service can keep the catalog that it had. The other choice
   would be to load the rest, and fail each time that message is sent.
 - **Does `{n} photos`, with no choice at all, count as missing its forms?** It does if the fallback
-  template's wording varies with `n`. If it doesn't, as in `{n} sheep`, nothing tells that from
-  `Page {n}`, so a translation with no choice is accepted.
+  template, or the translation elsewhere, has separate wordings for `n`'s forms. If neither does, as in
+  `{n} sheep`, nothing tells that from `Page {n}`, so a translation with no choice is accepted.
+- **Should wording for an exact number count there?** Today it doesn't, so that
+  `{n: =0 {-} one, other {#{n}}}` asks nothing of translators. But then nor does
+  `{n: =1 {a photo} one, other {{n} photos}}`, and a translation `{n} photos` of that is sent.
 
 ## Rules that must always hold
 1. The wording agrees with the number that the reader sees, after rounding and with its decimals.
@@ -22,6 +25,8 @@
 - Tags, genders and names are compared exactly. So "pt-BR" doesn't find "pt", and "Female" is neutral.
 - The names of values, forms and genders are made of ASCII letters, digits, `_` and `-`.
 - A choice needs all of its language's forms, even one that the message's decimals rule out.
+- The checks for a blank message and for a number with no choice take each choice separately. So they
+  may refuse a template for a mix of wordings that no reader gets, from two choices by the same value.
 - Of two translations of a message into one language, the first that has no mistakes is used, and any
   after it is reported. One into the fallback language is reported too.
 - Only the first mistake in a template's syntax is reported, and warnings wait until it has no mistakes.
@@ -30,4 +35,5 @@
   Other values are ignored, unless they're a zero `Value` or aren't UTF-8.
 - A name or a text that isn't UTF-8 is an error, since it couldn't be shown as it was typed.
 - Nothing is escaped for HTML or isolated for right-to-left text. That's left to delivery.
-- A language is refused if its numbers could be misread, as when its two separators are the same.
+- A language is refused if its two separators are the same, they or its minus sign have an ASCII digit,
+  its decimal separator is empty, a group's size is 0, or it has only one of a group separator and sizes.
