@@ -1,13 +1,11 @@
 package phrasebook
 
-import (
-	"fmt"
-	"runtime"
-)
+import "fmt"
 
 // Catalog holds checked templates. It never changes, so any number of goroutines may use it at once,
-// and its memory is freed some time after the last of them drops it.
-type Catalog struct{ native nativeCatalog }
+// and its memory is freed some time after the last of them drops it and its copies. The zero Catalog
+// has no messages.
+type Catalog struct{ native *nativeCatalog }
 
 // Load checks every template. A translation with a mistake is left out and is described in the
 // problems, and its readers get the fallback language. If a language, a message or a fallback
@@ -21,10 +19,7 @@ func Load(source Source) (*Catalog, []Problem, error) {
 	if err != nil {
 		return nil, nil, err
 	}
-
-	catalog := &Catalog{native}
-	runtime.AddCleanup(catalog, nativeCatalog.free, native)
-	return catalog, problems, nil
+	return &Catalog{native}, problems, nil
 }
 
 // Formatted is a finished message.
@@ -37,8 +32,6 @@ type Formatted struct {
 // Format fills in a message. It uses the fallback language if the one that's asked for has no usable
 // template, so an error is always the caller's mistake, and is the same in every language.
 func (c *Catalog) Format(message, language string, values Values) (Formatted, error) {
-	defer runtime.KeepAlive(c) // Otherwise its memory could be freed during the call.
-
 	formatted, err := c.native.format(message, language, values)
 	if err != nil {
 		return Formatted{}, fmt.Errorf("phrasebook: message %q: %w", message, err)

@@ -23,15 +23,11 @@ import (
 //go:embed lib/libphrasebook.a
 var _ string
 
-// nativeCatalog is a catalog in the library, with the heap that holds its contents.
-type nativeCatalog struct {
-	handle *C.phrasebook_Catalog
-	heap   *C.phrasebook_Heap
-}
+// nativeCatalog is a catalog in the library. The heap that holds its contents is freed once nothing
+// points to this, so it's only ever held by pointer.
+type nativeCatalog struct{ handle *C.phrasebook_Catalog }
 
-func (c nativeCatalog) free() { freeHeap(c.heap) }
-
-func loadNative(source Source) (nativeCatalog, []Problem, error) {
+func loadNative(source Source) (*nativeCatalog, []Problem, error) {
 	var l lender
 	defer l.Unpin()
 	lent := l.source(source)
@@ -40,9 +36,12 @@ func loadNative(source Source) (nativeCatalog, []Problem, error) {
 	handle, problems, err := loadInto(heap, &lent)
 	if err != nil {
 		freeHeap(heap)
-		return nativeCatalog{}, nil, err
+		return nil, nil, err
 	}
-	return nativeCatalog{handle, heap}, problems, nil
+
+	catalog := &nativeCatalog{handle}
+	runtime.AddCleanup(catalog, freeHeap, heap)
+	return catalog, problems, nil
 }
 
 func loadInto(heap *C.phrasebook_Heap, source *C.phrasebook_Source) (*C.phrasebook_Catalog, []Problem, error) {
@@ -69,7 +68,12 @@ func loadInto(heap *C.phrasebook_Heap, source *C.phrasebook_Source) (*C.phrasebo
 	return handle, goProblems(&list.data, list.size), nil
 }
 
-func (c nativeCatalog) format(message, language string, values Values) (Formatted, error) {
+func (c *nativeCatalog) format(message, language string, values Values) (Formatted, error) {
+	if c == nil {
+		return Formatted{}, ErrUnknownMessage
+	}
+	defer runtime.KeepAlive(c) // Otherwise its memory could be freed during the call.
+
 	var l lender
 	defer l.Unpin()
 	arguments, err := l.arguments(values)
