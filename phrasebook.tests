@@ -64,6 +64,12 @@ test "a translation with no plural forms falls back, unless its language has non
   expect catalog.added("mm", "1000") == "mm: 1000 mi"
 }
 
+test "a translation with no plural forms falls back if the original words 1 as an exact number" {
+  messages = [message("added", `{n: =1 {a photo} one, other {{n} photos}}`)]
+  catalog = Catalog.load(Source { ..source([translation("zv", `{n} pikov`)]), messages })
+  expect catalog.added("zv", "1") == "en: a photo"
+}
+
 test "a template with a warning is still used, even the fallback's" {
   messages = [message("added", `{n: one {{n}} other {some}}`)]
   catalog = Catalog.load(Source { ..source([translation("mm", "mi")]), messages })
