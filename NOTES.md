@@ -7,9 +7,6 @@
 - **Does `{n} photos`, with no choice at all, count as missing its forms?** It does if the fallback
   template, or the translation elsewhere, has separate wordings for `n`'s forms. If neither does, as in
   `{n} sheep`, nothing tells that from `Page {n}`, so a translation with no choice is accepted.
-- **Should wording for an exact number count there?** Today it doesn't, so that
-  `{n: =0 {-} one, other {#{n}}}` asks nothing of translators. But then nor does
-  `{n: =1 {a photo} one, other {{n} photos}}`, and a translation `{n} photos` of that is sent.
 
 ## Rules that must always hold
 1. The wording agrees with the number that the reader sees, after rounding and with its decimals.

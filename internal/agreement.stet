@@ -3,8 +3,9 @@
 import ./argument { Fillers }
 import ./filling { chosen, has_all_it_needs }
 import ./language { Language }
+import ./number { is_zero }
 import ./parameter { Parameters }
-import ./template { Part, Choice, Wording, Mistake, has_place, point_into }
+import ./template { Part, Choice, Wording, Label, Mistake, has_place, point_into }
 
 // A number needs forms if wording varies with it, in this template or in `original`, which is the
 // fallback language's. Nothing else tells "{n} photos" from "Page {n}".
@@ -52,7 +53,7 @@ pub spec fn needs_choice(name: Str, parts: [Part], original: [Part], language: L
     and (tells_forms_apart(name, original) or tells_forms_apart(name, parts))
 }
 
-// Somewhere, a choice by this number has separate wordings for two forms.
+// Somewhere, a choice by this number has separate wordings for two forms, counting =1 as one.
 spec fn tells_forms_apart(name: Str, parts: [Part]) -> Bool {
   any part in parts {
     part is :choice(choice)
@@ -62,7 +63,9 @@ spec fn tells_forms_apart(name: Str, parts: [Part]) -> Bool {
 }
 
 spec fn is_for_a_form(wording: Wording) -> Bool {
-  any label in wording.labels { label is :form(_) }
+  any label in wording.labels {
+    if label is :exact(number) { number.whole == [1] and is_zero(number.fraction) }
+  }
 }
 
 // There's a way through the template that shows the number, and meets no choice by it.
@@ -90,10 +93,19 @@ fn varies_with(name: Str, parts: [Part]) -> Bool {
 
   parts.any(part => {
     :choice(choice) = part else return false
-    with_forms = choice.wordings.count(wording => wording.labels.any(label => label is :form(_)))
+    with_forms = choice.wordings.count(wording => wording.labels.any(acts_as_form))
     (choice.name == name and with_forms > 1)
       or choice.wordings.any(wording => varies_with(name, wording.parts))
   })
+}
+
+// Wording for exactly 1 is a singular by another name. Wording for 0 or 100 says nothing of
+// grammar.
+fn acts_as_form(label: Label) -> Bool {
+  match label {
+    :form(_) => true
+    :exact(number) => number.whole == [1] and number.fraction.all(digit => digit == 0)
+  }
 }
 
 // How a number is used, in the worst of the ways that other choices could go.
