@@ -2,7 +2,7 @@
 
 import /phrasebook { Catalog, Source, Message, Parameter, Translation }
 import /internal/fixtures { english, zorvan, mimi, sample_arguments }
-import /internal/language { Definition }
+import /internal/language { Definition, PluralRule }
 import /internal/number { Decimals }
 
 fn load(
@@ -65,5 +65,50 @@ test "if the original's words for 1 aren't those for 5, a bare number isn't sent
   } else if not has_one or layout.one == layout.other {
     // Special words for 0 or 7 ask nothing of translators.
     expect is_sent
+  }
+}
+
+// These are CLDR's rules for "one" in English, French, Danish, Russian, Lithuanian, Icelandic and
+// Slovenian, and then some invented ones.
+const conditions: List<Text> = [
+  "i = 1 and v = 0",
+  "i = 0, 1",
+  "n = 1 or t != 0 and i = 0, 1",
+  "v = 0 and i % 10 = 1 and i % 100 != 11",
+  "n % 10 = 1 and n % 100 != 11..19",
+  "t = 0 and i % 10 = 1 and i % 100 != 11 or t % 10 = 1 and t % 100 != 11",
+  "v = 0 and i % 100 = 1",
+  "n = 1",
+  "n = 1..5",
+  "i % 1000 = 1",
+  "w = 2",
+]
+
+// Returns the numbers that get the form "one", as they're displayed.
+fn singular_numbers(language: Definition, decimals: Decimals) -> List<Text> {
+  catalog = load(language, decimals, `{n: one {{n}} other {-}}`)
+  hundredths = List.filled_by(300, n => "{n / 100}.{(n % 100).zero_pad(2)}")
+  given = List.filled_by(700, n => "{n}") + List.filled_by(9, n => "{n}001") + hundredths
+  Set.of(given.map(n => text_for(catalog, n)).filter(text => text != "-")).keys()
+}
+
+test "there's a warning just when two numbers would get the same words, and neither is shown" {
+  rule = PluralRule { form: "one", condition: each(conditions) }
+  language = Definition { ..english, plural_rules: [rule] }
+  (min, max) = each((0, 0), (0, 1), (0, 2), (1, 1), (2, 2), (6, 8))
+  decimals = Decimals { min: u8(min), max: u8(max) }
+  numbers = singular_numbers(language, decimals).map(text => text.replace(",", ""))
+
+  for taken in [0, 1, 4] {
+    exacts = numbers.first_items(taken).map(number => "={number} \{\{n}}").join(" ")
+    for (wording, hides) in [
+      (`a mile`, true),
+      (`{who: female, male {{n} mile} neutral {a mile}}`, true),
+      (`{who: female, male {{n} mile} neutral {mile {n}}}`, false),
+      (`{n: one {{n} mile} other {{n} miles}}`, false),
+    ] {
+      catalog = load(language, decimals, "\{n: {exacts} one \{{wording}} other \{\{n} miles}}")
+      expect catalog.problems().size == if hides and numbers.size - taken > 1 { 1 } else { 0 }
+    }
   }
 }
