@@ -1,6 +1,7 @@
 // Finds the mistakes that keep a template from being used.
 
 import ./language { Language, neutral_form }
+import ./number { Decimals }
 import ./parameter { Kind, Parameters }
 import ./phrases { listed, quoted_list }
 import ./template { Part, Choice, Wording, Label, Mistake, is_space, point_into }
@@ -163,11 +164,17 @@ fn missing_forms(choice: Choice, kind: Kind, language: Language) -> List<Mistake
 
 // Says when a form is used, since its name may not tell a translator much.
 fn purpose(form: Str, kind: Kind, language: Language) -> Text {
-  if kind == :person {
+  :number(decimals) = kind else {
     return if form == neutral_form { ", for someone whose gender isn't known" } else { "" }
   }
 
-  examples = language.examples_of(form).map(number => "{number}")
+  // A choice needs even the forms that its own decimals rule out.
+  var numbers = language.examples_of(form, decimals)
+  if numbers.is_empty() {
+    numbers = language.examples_of(form, Decimals { min: 0, max: 2 })
+  }
+
+  examples = numbers.map(number => "{number}")
   if examples.is_empty() { "" } else { ", for numbers such as {listed(examples)}" }
 }
 

@@ -1,7 +1,7 @@
 // A language's grammar: which forms of wording it needs, and which one a number or a person gets.
 
 import ./condition { Condition }
-import ./number { Number }
+import ./number { Number, Decimals }
 import ./style { NumberStyle }
 
 // Every language has these two forms, which are used when no other applies.
@@ -26,7 +26,6 @@ pub type Language {
   pub readonly gender_forms: List<Text>,
   pub readonly style: NumberStyle,
   rules: List<Rule>,
-  examples: Map<Text, List<Number>> = Map(),
 }
   claim @plural_forms.has(other_form) and @gender_forms.has(neutral_form)
   claim every rule in @rules { @plural_forms.has(rule.form) }
@@ -54,8 +53,7 @@ pub fn Language.new(definition: Definition) -> Language fails BadDefinition {
   rules = parse_rules(definition.plural_rules)
   plural_forms = rules.map(rule => rule.form) + [other_form]
   (tag, style) = (definition.tag, definition.style)
-  language = Language { tag, plural_forms, gender_forms, style, rules }
-  Language { ..language, examples: language.find_examples() }
+  Language { tag, plural_forms, gender_forms, style, rules }
 }
 
 pub spec fn Definition.is_valid(self) -> Bool {
@@ -152,11 +150,28 @@ spec fn Definition.form_of(self, displayed: Number) -> Text {
   if first is some(at) { rules[at].form } else { other_form }
 }
 
-// Returns a few numbers that take this plural form. A form for rare numbers may have none.
-pub fn Language.examples_of(self, form: Str) -> [Number] {
-  from self
+// Returns a few numbers that take this plural form when they're displayed with these decimals. A
+// form for rare numbers may have none.
+pub fn Language.examples_of(
+  self,
+  form: Str,
+  decimals: Decimals,
+  except: [Number] = [],
+) -> List<Number> {
+  var examples = List<Number>()
+  for candidate in candidates {
+    if examples.size == max_examples or candidate.fraction.size > decimals.max { break }
 
-  if @examples.get(form) is some(numbers) { numbers } else { [] }
+    // Rounding adds the zeros. It also makes a copy, which would slow down loading if all had one.
+    if candidate.fraction.size < decimals.min {
+      displayed = candidate.rounded(decimals)
+      if @plural_form(displayed) == form and not except.has(displayed) { examples.push(displayed) }
+    } else if @plural_form(candidate) == form and not except.has(candidate) {
+      examples.push(candidate)
+    }
+  }
+
+  examples
 }
 
 // Values, forms and genders have names that a template can spell.
@@ -169,24 +184,17 @@ pub const name_rule = "needs a name made of ASCII letters, digits, _ and -."
 
 const max_examples = 4
 
+// Those with fewer decimals come first, and none has a zero at the end of its decimals.
 const candidates: List<Number> = list_candidates()
 
 fn list_candidates() -> List<Number> {
-  wholes = List.filled_by(201, n => "{n}") + List.filled_by(7, n => "1000{"0".repeat(n)}")
+  large = List.filled_by(7, n => "100{"0".repeat(n)}").flat_map(start => ["{start}0", "{start}1"])
   tenths = List.filled_by(200, n => "{n / 10}.{n % 10}")
-  (wholes + tenths).map(written => Number.parse(written) else panic("these are all plain digits"))
-}
-
-// Decimals are only used for a form that no whole number takes.
-fn Language.find_examples(self) -> Map<Text, List<Number>> {
-  var examples = Map<Text, List<Number>>()
-  for number in candidates {
-    edit found = examples.get_or_insert(@plural_form(number), [])
-    is_like_the_rest = found.all(earlier => earlier.fraction.size == number.fraction.size)
-    if found.size < max_examples and is_like_the_rest { found.push(number) }
-  }
-
-  examples
+  hundredths = List.filled_by(200, n => "{n / 100}.{(n % 100).zero_pad(2)}")
+  fractions = (tenths + hundredths).filter(written => not written.ends_with("0"))
+  (List.filled_by(201, n => "{n}") + large + fractions).map(
+    written => Number.parse(written) else panic("these are all plain digits")
+  )
 }
 
 fn parse_rules(written: [PluralRule]) -> List<Rule> fails BadDefinition {

@@ -26,12 +26,22 @@ test "a gender that the language doesn't have is neutral" {
   expect Language.new(mimi).gender_form("female") == "neutral"
 }
 
-test "a form's examples are whole numbers if it has any" {
-  expect "{Language.new(zorvan).examples_of("lone")}" == "[1, 21, 31, 41]"
-  expect "{Language.new(zorvan).examples_of("part")}" == "[0.1, 0.2, 0.3, 0.4]"
-  expect "{Language.new(with_rule("two", "n = 2")).examples_of("two")}" == "[2]"
-  expect "{Language.new(with_rule("many", "i = 1000000")).examples_of("many")}" == "[1000000]"
-  expect Language.new(with_rule("rare", "n = 777")).examples_of("rare").is_empty()
+fn examples(definition: Definition, form: Str, min: u8 = 0, max: u8 = 2) -> Text {
+  "{Language.new(definition).examples_of(form, Decimals { min, max })}"
+}
+
+test "a form's examples start with whole numbers if it has any" {
+  expect examples(zorvan, "lone") == "[1, 21, 31, 41]"
+  expect examples(zorvan, "part") == "[0.1, 0.2, 0.3, 0.4]"
+  expect examples(with_rule("two", "n = 2"), "two") == "[2]"
+  expect examples(with_rule("many", "i = 1000000"), "many") == "[1000000]"
+  expect examples(with_rule("rare", "n = 777"), "rare") == "[]"
+}
+
+test "examples have the decimals that are displayed" {
+  expect examples(english, "other", min: 2) == "[0.00, 1.00, 2.00, 3.00]"
+  expect examples(english, "one", min: 1) == "[]"
+  expect examples(zorvan, "part", max: 0) == "[]"
 }
 
 test "listing 'other' or 'neutral' changes nothing" {

@@ -2,7 +2,7 @@
 // used.
 
 import ./language { Language }
-import ./number { Decimals }
+import ./number { Number, Decimals }
 import ./parameter { Parameters }
 import ./phrases { listed }
 import ./template { Part, Choice, Wording, Mistake, point_into }
@@ -49,7 +49,9 @@ fn find_hidden_numbers(
     for wording in choice.wordings {
       if shows(name, wording.parts) {
         warnings.append(find_hidden_numbers(name, decimals, wording.parts, language))
-      } else if is_shown_in_some {
+      }
+
+      if is_shown_in_some and can_hide(name, wording.parts) {
         numbers = examples_for(wording, choice, decimals, language)
         explanation = "This wording is used for {listed(numbers)}, but doesn't show the number. "
           + "To show it, write \{{name}}."
@@ -71,13 +73,27 @@ fn examples_for(
   var numbers = List<Text>()
   for label in wording.labels {
     :form(form) = label else continue
-    for number in language.examples_of(form) {
-      is_taken = choice.wordings.any(other => other.has_exact(number))
-      if number.rounded(decimals) == number and not is_taken { numbers.push("{number}") }
-    }
+    examples = language.examples_of(form, decimals, except: exact_numbers(choice))
+    numbers.append(examples.map(number => "{number}"))
   }
 
   numbers
+}
+
+fn exact_numbers(choice: Choice) -> List<Number> {
+  labels = choice.wordings.flat_map(wording => wording.labels)
+  labels.filter_map(label => if label is :exact(number) { number } else { none })
+}
+
+// Whether some reader isn't shown the number. A choice by it that shows it somewhere doesn't count,
+// since that gets warnings of its own.
+fn can_hide(name: Str, parts: [Part]) -> Bool {
+  parts.all(part => match part {
+    :text(_) => true
+    :value(reference) => reference.name != name
+    :choice(choice) if choice.name == name => not shows_in_any(name, choice)
+    :choice(choice) => choice.wordings.any(wording => can_hide(name, wording.parts))
+  })
 }
 
 fn shows(name: Str, parts: [Part]) -> Bool {
