@@ -100,8 +100,11 @@ func TestBadSourceIsAnError(t *testing.T) {
 func TestLanguageThatIsNotUTF8IsAnError(t *testing.T) {
 	source := testSource()
 	source.Languages[1].GroupSeparator = "\xa0"
-	if catalog, _, err := Load(source); catalog != nil || err == nil {
-		t.Error("it loaded")
+	catalog, _, err := Load(source)
+	var bad *SourceError
+	want := `phrasebook: language "zv": "\xa0" isn't UTF-8.`
+	if catalog != nil || !errors.As(err, &bad) || err.Error() != want {
+		t.Errorf("got %v, want %s", err, want)
 	}
 	mustLoad(t, testSource())
 }
