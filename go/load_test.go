@@ -2,6 +2,7 @@ package phrasebook
 
 import (
 	"errors"
+	"reflect"
 	"slices"
 	"testing"
 	"unsafe"
@@ -107,6 +108,46 @@ func TestLanguageThatIsNotUTF8IsAnError(t *testing.T) {
 		t.Errorf("got %v, want %s", err, want)
 	}
 	mustLoad(t, testSource())
+}
+
+// eachString visits every string in a value, so a field that's added later is covered too.
+func eachString(v reflect.Value, visit func(reflect.Value)) {
+	switch v.Kind() {
+	case reflect.String:
+		visit(v)
+	case reflect.Slice:
+		for i := range v.Len() {
+			eachString(v.Index(i), visit)
+		}
+	case reflect.Struct:
+		for i := range v.NumField() {
+			eachString(v.Field(i), visit)
+		}
+	}
+}
+
+func TestAnyTextThatIsNotUTF8IsTracedToItsOwner(t *testing.T) {
+	source := testSource()
+	spoilEach := func(owner any, isOwners func(Problem) bool) {
+		eachString(reflect.ValueOf(owner).Elem(), func(field reflect.Value) {
+			good := field.String()
+			defer field.SetString(good)
+			field.SetString(good + "\xe9")
+
+			var bad *SourceError
+			if _, _, err := Load(source); !errors.As(err, &bad) || !isOwners(bad.Problems[0]) {
+				t.Errorf("%q: got %v", field, err)
+			}
+		})
+	}
+
+	spoilEach(&source.Fallback, func(p Problem) bool { return p.Language == source.Fallback })
+	for i := range source.Languages {
+		spoilEach(&source.Languages[i], func(p Problem) bool { return p.Language == source.Languages[i].Tag })
+	}
+	for i := range source.Messages {
+		spoilEach(&source.Messages[i], func(p Problem) bool { return p.Message == source.Messages[i].Name })
+	}
 }
 
 func TestCatalogKeepsNoneOfTheSourcesMemory(t *testing.T) {
