@@ -1,6 +1,9 @@
 package phrasebook
 
-import "fmt"
+import (
+	"fmt"
+	"unicode/utf8"
+)
 
 // Catalog holds checked templates. It never changes, so any number of goroutines may use it at once,
 // and its memory is freed some time after the last of them drops it and its copies. The zero Catalog
@@ -11,8 +14,8 @@ type Catalog struct{ native *nativeCatalog }
 // problems, and its readers get the fallback language. If a language, a message or a fallback
 // template is wrong, nothing is loaded and the error is a *SourceError.
 func Load(source Source) (*Catalog, []Problem, error) {
-	if err := checkKinds(source.Messages); err != nil {
-		return nil, nil, err
+	if problems := source.flaws(); len(problems) > 0 {
+		return nil, nil, &SourceError{problems}
 	}
 
 	native, problems, err := loadNative(source)
@@ -39,14 +42,38 @@ func (c *Catalog) Format(message, language string, values Values) (Formatted, er
 	return formatted, nil
 }
 
-func checkKinds(messages []Message) error {
-	for _, message := range messages {
-		for _, p := range message.Parameters {
-			if _, known := kindTags[p.Kind]; !known {
-				explanation := fmt.Sprintf(`The value %q needs the kind "text", "person" or "number".`, p.Name)
-				return &SourceError{[]Problem{{Message: message.Name, Explanation: explanation}}}
+// flaws lists what can't be passed to the library, which would stop without saying where it was.
+// Templates are passed as bytes, and the library checks those itself.
+func (s Source) flaws() (problems []Problem) {
+	checkUTF8 := func(problem Problem, texts ...string) {
+		for _, text := range texts {
+			if !utf8.ValidString(text) {
+				problem.Explanation = fmt.Sprintf("%q isn't UTF-8.", text)
+				problems = append(problems, problem)
 			}
 		}
 	}
-	return nil
+
+	checkUTF8(Problem{Language: s.Fallback}, s.Fallback)
+	for _, l := range s.Languages {
+		owner := Problem{Language: l.Tag}
+		checkUTF8(owner, l.Tag, l.DecimalSeparator, l.GroupSeparator, l.MinusSign)
+		checkUTF8(owner, l.Genders...)
+		for _, rule := range l.PluralRules {
+			checkUTF8(owner, rule.Form, rule.Condition)
+		}
+	}
+
+	for _, message := range s.Messages {
+		owner := Problem{Message: message.Name}
+		checkUTF8(owner, message.Name)
+		for _, p := range message.Parameters {
+			checkUTF8(owner, p.Name)
+			if _, known := kindTags[p.Kind]; !known {
+				explanation := fmt.Sprintf(`The value %q needs the kind "text", "person" or "number".`, p.Name)
+				problems = append(problems, Problem{Message: message.Name, Explanation: explanation})
+			}
+		}
+	}
+	return problems
 }
