@@ -6,7 +6,20 @@
   would be to load the rest, and fail each time that message is sent.
 - **Does `{n} photos`, with no choice at all, count as missing its forms?** It does if the fallback
   template, or the translation elsewhere, has separate wordings for `n`'s forms. If neither does, as in
-  `{n} sheep`, nothing tells that from `Page {n}`, so a translation with no choice is accepted.
+  `{n} sheep`, nothing tells that from `Page {n}`, so a translation with no choice is accepted, and
+  "1 Schafe" is sent. A fallback language with only `other` leaves nearly every message like that. The
+  other choice would be to ask for a choice by every number that the service hasn't marked as a label.
+- **Must a translation choose by a person, or by a number that it doesn't show, if the original does?**
+  Today it needn't, since its language may have no use for the choice. So one that says "she" for
+  everyone is sent with no warning, even for an unknown gender. The other choice would be to warn, or
+  to ask for `{who: female, male, neutral {…}}`.
+- **Should "a photo" for 21 keep a translation from being used?** Today it's a warning, and is sent.
+  There's none if no wording of that choice shows the number, or if only -1 shares its form.
+- **Should a catalog have a `Close`?** Today a service that reloads often holds every old catalog until
+  Go next collects garbage, which can be two minutes.
+- **Should a name that isn't UTF-8 still be sent?** Today it's an error, so a name that was cut off in
+  the middle of a character costs its reader the message. The other choice would be to show U+FFFD.
+- **Should a minus sign that equals the decimal separator be refused?** Today -5 then shows as ".5".
 
 ## Rules that must always hold
 1. The wording agrees with the number that the reader sees, after rounding and with its decimals.
@@ -28,6 +41,7 @@
   after it is reported. One into the fallback language is reported too.
 - Only the first mistake in a template's syntax is reported, and warnings wait until it has no mistakes.
 - Explanations are in English.
+- A value may be empty, so a message that's only `{album}` can be sent blank.
 - Every value that a message takes has to be given, even if the reader's template doesn't use it.
   Other values are ignored, unless they're a zero `Value` or aren't UTF-8.
 - A name or a text that isn't UTF-8 is an error, since it couldn't be shown as it was typed.

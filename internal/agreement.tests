@@ -39,3 +39,8 @@ test "no choice is needed if the language or the original has no use for one" {
     .is_empty()
   expect mistakes(zorvan, `{who}`, original: `{who: female, male {a} neutral {b}}`).is_empty()
 }
+
+test "an original can ask for a choice by giving the same words twice" {
+  original = each(`{n} {n: one {sheep} other {sheep}}`, `{n} {n: =1 {mi} other {mi}}`)
+  expect mistakes(zorvan, `{n} pik`, original).size == 1
+}
