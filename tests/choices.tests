@@ -1,0 +1,111 @@
+// A translation has to choose by whatever the original's words vary with.
+
+import /phrasebook { Catalog, Source, Message, Parameter, Translation }
+import /internal/argument { Argument, Person }
+import /internal/fixtures { english, mimi }
+import /internal/language { Definition, PluralRule }
+import /internal/number { Decimals }
+
+const french = Definition {
+  ..english,
+  tag: "fr",
+  plural_rules: [PluralRule { form: "one", condition: "i = 0, 1" }],
+}
+
+const russian = Definition {
+  ..english,
+  tag: "ru",
+  plural_rules: [
+    PluralRule { form: "one", condition: "v = 0 and i % 10 = 1 and i % 100 != 11" },
+    PluralRule { form: "few", condition: "v = 0 and i % 10 = 2..4 and i % 100 != 12..14" },
+    PluralRule {
+      form: "many",
+      condition: "v = 0 and i % 10 = 0, 5..9 or v = 0 and i % 100 = 11..14",
+    },
+  ],
+}
+
+const japanese = Definition { ..mimi, tag: "ja" }
+
+fn load(original: Str, language: Definition, translation: Str) -> Catalog {
+  parameters = [
+    Parameter { name: "who", kind: :person },
+    Parameter { name: "owner", kind: :person },
+    Parameter { name: "n", kind: :number(Decimals { min: 0, max: 0 }) },
+  ]
+
+  Catalog.load(Source {
+    fallback: "en",
+    languages: [english, language],
+    messages: [Message { name: "m", parameters, template: copy original.bytes }],
+    translations: [
+      Translation { message: "m", language: language.tag, template: copy translation.bytes },
+    ],
+  })
+}
+
+// `who` and `owner` are those people's genders.
+fn sent(catalog: Catalog, tag: Str, who: Str = "", owner: Str = "", n: Str = "5") -> Text {
+  formatted = catalog.format("m", tag, [
+    Argument { name: "who", value: :person(Person { name: "Sam", gender: who }) },
+    Argument { name: "owner", value: :person(Person { name: "Kim", gender: owner }) },
+    Argument { name: "n", value: :number(n) },
+  ])
+  "{formatted.language}: {formatted.text}"
+}
+
+// Gives each problem's kind, its language and the first value that it names.
+fn summaries(catalog: Catalog) -> List<Text> {
+  catalog.problems().map(problem => {
+    value = problem.explanation.split('"').get(1) else "nothing"
+    "{if problem.is_warning { "warning" } else { "mistake" }} in {problem.language}: {value}"
+  })
+}
+
+const added = `{who: female {She} male {He} neutral {They}} added a photo`
+
+test "a translation that says 'she' for everyone falls back" {
+  catalog = load(added, russian, "Она добавила фотографию")
+  expect sent(catalog, "ru") == "en: They added a photo"
+  expect sent(catalog, "ru", who: "male") == "en: He added a photo"
+  expect summaries(catalog) == ["mistake in ru: who"]
+}
+
+test "one wording for all genders will do, and a language with none needs no choice" {
+  (language, translation, expected) = each(
+    (french, `{who: female, male, neutral {Photo ajoutée}}`, "fr: Photo ajoutée"),
+    (japanese, "写真が追加されました", "ja: 写真が追加されました"),
+  )
+  catalog = load(added, language, translation)
+  expect catalog.problems().is_empty()
+  expect sent(catalog, language.tag, who: each("female", "male", "")) == expected
+}
+
+test "a choice by one person doesn't do for another" {
+  catalog = load(
+    `{who: female {She} male {He} neutral {They}} liked `
+      + `{owner: female {her} male {his} neutral {their}} photo`,
+    russian,
+    `{who: female {Ей} male {Ему} neutral {Кому-то}} нравится её фото`,
+  )
+  expect sent(catalog, "ru", who: "female", owner: "male") == "en: She liked his photo"
+  expect summaries(catalog) == ["mistake in ru: owner"]
+}
+
+test "a choice that only some readers reach is enough" {
+  catalog = load(
+    `{n: =0 {Nothing new} one, other {{who: female {She} male {He} neutral {They}} wrote}}`,
+    russian,
+    `{n: =0 {Ничего нового} one, few, many, other `
+      + `{{who: female {Она написала} male {Он написал} neutral {Вам написали}}}}`,
+  )
+  expect catalog.problems().is_empty()
+  expect sent(catalog, "ru", n: "0") == "ru: Ничего нового"
+  expect sent(catalog, "ru", n: "2") == "ru: Вам написали"
+}
+
+test "an original that only shows a person asks for no choice" {
+  catalog = load(`{who} added a photo`, french, `{who} a ajouté une photo`)
+  expect catalog.problems().is_empty()
+  expect sent(catalog, "fr") == "fr: Sam a ajouté une photo"
+}
