@@ -109,3 +109,36 @@ test "an original that only shows a person asks for no choice" {
   expect catalog.problems().is_empty()
   expect sent(catalog, "fr") == "fr: Sam a ajouté une photo"
 }
+
+const new_messages = `You have {n: one {a new message} other {new messages}}`
+const photos = `{n} {n: one {photo} other {photos}}`
+
+test "a translation with one number's wording for all falls back" {
+  catalog = load(new_messages, russian, "У вас новое сообщение")
+  expect sent(catalog, "ru", n: "5") == "en: You have new messages"
+  expect summaries(catalog) == ["mistake in ru: n"]
+}
+
+test "a language with only 'other' needs no choice by a number" {
+  catalog = load(new_messages, japanese, "新着メッセージがあります")
+  expect catalog.problems().is_empty()
+  expect sent(catalog, "ja") == "ja: 新着メッセージがあります"
+}
+
+test "an original that only words 0 specially asks for no choice" {
+  catalog = load(`{n: =0 {No mail} one, other {You have mail}}`, russian, "Проверьте почту")
+  expect catalog.problems().is_empty()
+  expect sent(catalog, "ru") == "ru: Проверьте почту"
+}
+
+test "leaving out a number as well as its choice is a mistake, and not just a warning" {
+  catalog = load(photos, russian, "Новые фото")
+  expect sent(catalog, "ru", n: "5") == "en: 5 photos"
+  expect summaries(catalog) == ["mistake in ru: n"]
+}
+
+test "a number that's shown with no choice gets just one problem" {
+  catalog = load(photos, russian, `{n} фото`)
+  expect summaries(catalog) == ["mistake in ru: n"]
+  expect catalog.problems()[0].explanation.starts_with(`The words around "n" depend on the number`)
+}
