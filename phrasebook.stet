@@ -5,6 +5,7 @@ part proofs/phrasebook
 // A panic while loading would cost the service every template, and not just the one at fault.
 must only panic explicitly
 
+import ./internal/agreement { keeps_choices }
 import ./internal/argument { Argument, BadArgument, are_valid, present_all }
 import ./internal/checking { is_complete }
 import ./internal/filling { fill, filled, complete_templates_can_be_filled }
@@ -35,7 +36,8 @@ pub type Catalog {
   entries: Map<Text, Entry>,
   problems: List<Problem>,
 }
-  // Every message can be sent, and no template that lacks a form is ever kept.
+  // Every message can be sent, and no template is ever kept that lacks a form, or drops a choice
+  // that the original's words depend on.
   claim every _, entry in @entries { entry.is_sound(@fallback, @languages) }
   claim every tag, language in @languages { language.tag == tag }
 
@@ -44,7 +46,9 @@ type Entry { parameters: Parameters, templates: Map<Text, List<Part>> }
 
 spec fn Entry.is_sound(self, fallback: Text, languages: Map<Text, Language>) -> Bool {
   @templates.has(fallback) and every tag, parts in @templates {
-    languages.get(tag) is some(language) and is_complete(parts, @parameters, language)
+    languages.get(tag) is some(language)
+      and is_complete(parts, @parameters, language)
+      and keeps_choices(parts, @templates[fallback], @parameters, language)
   }
 }
 

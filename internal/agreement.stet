@@ -53,8 +53,33 @@ pub spec fn needs_choice(name: Str, parts: [Part], original: [Part], language: L
     and (tells_forms_apart(name, original) or tells_forms_apart(name, parts))
 }
 
-// Somewhere, a choice by this number has separate wordings for two forms, counting =1 as one.
+// The template chooses by each person and number that the original's words vary with, unless its
+// language has nothing to choose between.
+pub spec fn keeps_choices(
+  parts: [Part],
+  original: [Part],
+  parameters: Parameters,
+  language: Language,
+) -> Bool {
+  every name, kind in parameters {
+    if kind.forms(language).size > 1 and tells_forms_apart(name, original) {
+      has_choice(name, parts)
+    }
+  }
+}
+
+spec fn has_choice(name: Str, parts: [Part]) -> Bool {
+  any part in parts {
+    part is :choice(choice)
+      and (choice.name == name
+        or any wording in choice.wordings { has_choice(name, wording.parts) })
+  }
+}
+
+// Somewhere, a choice by this value has separate wordings for two forms, counting =1 as one.
 spec fn tells_forms_apart(name: Str, parts: [Part]) -> Bool {
+  claim if result { has_choice(name, parts) }
+
   any part in parts {
     part is :choice(choice)
       and ((choice.name == name and choice.wordings.count(wording => is_for_a_form(wording)) >= 2)

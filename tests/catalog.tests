@@ -8,7 +8,8 @@ import /internal/number { Decimals }
 // The catalog has no language "xx", and no message "gone".
 type Tag = en | zv | mm | xx
 
-// `has_forms` is whether the wording of its fallback template varies with the number.
+// `has_forms` is whether the wording of its fallback template varies with the number. It always
+// varies with the person.
 table Name | places: u8 | has_forms: Bool {
   photos   | 0          | true
   miles    | 1          | true
@@ -21,6 +22,7 @@ type Draft =
   | same_for_all_forms
   | bare_number
   | bare_for_neutral
+  | one_gender
   | lacks_other
   | lacks_neutral
   | unclosed
@@ -57,6 +59,7 @@ fn written(mark: Str, tag: Tag, draft: Draft) -> List<u8> {
     :bare_number => "same {by_gender}"
     :bare_for_neutral =>
       by_gender.replace("\{female}", "\{{by_number}}").replace("\{neutral}", "\{same neutral}")
+    :one_gender => "{by_number} neutral"
     :lacks_other => "{by_number.replace(`other {other}`, "")} {by_gender}"
     :lacks_neutral => "{by_number} {by_gender.replace(`neutral {neutral}`, "")}"
     :unclosed => "{by_number} \{who"
@@ -73,7 +76,7 @@ fn is_good(submission: Submission) -> Bool {
   match submission.draft {
     :complete | :same_for_all_forms => true
     :bare_number => submission.tag == :mm or not submission.name.has_forms
-    :bare_for_neutral => submission.tag == :mm
+    :bare_for_neutral | :one_gender => submission.tag == :mm
     :lacks_other | :lacks_neutral | :unclosed | :not_utf8 => false
   }
 }
@@ -94,7 +97,7 @@ fn samples(tag: Tag) -> List<Text> {
 fn expected(mark: Str, submission: Submission, sample: Size, gender: Text) -> Text {
   words = samples(submission.tag)[sample].words().list()
   at = 1 + 2 * Int(submission.name.places)
-  plural: Str = if submission.draft == :complete { words[at + 1] } else { "same" }
+  plural: Str = if submission.draft is :complete | :one_gender { words[at + 1] } else { "same" }
   form: Str = if genders(submission.tag).has(gender) { gender } else { "neutral" }
   "{mark} \{n} {words[at]} {plural} {form}"
 }

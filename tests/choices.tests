@@ -142,3 +142,86 @@ test "a number that's shown with no choice gets just one problem" {
   expect summaries(catalog) == ["mistake in ru: n"]
   expect catalog.problems()[0].explanation.starts_with(`The words around "n" depend on the number`)
 }
+
+type Subject = who | owner | n
+
+// Which of a choice's labels has a wording of its own. The rest share one, which holds `inner`.
+type Apart = nothing | first_form | last_form | zero | exactly_one
+type Choice { subject: Subject, apart: Apart, inner: List<Piece> }
+type Piece = name | choice(Choice)
+
+fn forms(subject: Subject, language: Definition) -> List<Text> {
+  if subject != :n { return language.genders + ["neutral"] }
+  language.plural_rules.map(rule => rule.form) + ["other"]
+}
+
+fn written(pieces: [Piece], language: Definition) -> Text {
+  each_piece = pieces.map(piece => {
+    :choice(choice) = piece else return `{who}` + ""
+    labels = forms(choice.subject, language)
+    apart: Text = match choice.apart {
+      :first_form if labels.size > 1 => labels[0]
+      :last_form if labels.size > 1 => labels[labels.size - 1]
+      :zero if choice.subject == :n => "=0"
+      :exactly_one if choice.subject == :n => "=1"
+      else => ""
+    }
+
+    own: Text = if apart.is_empty() { "" } else { "{apart} \{own}" }
+    rest = labels.filter(label => label != apart).join(", ")
+    "\{{choice.subject.name}: {own} {rest} \{{written(choice.inner, language)}}}"
+  })
+
+  "({each_piece.join("")})"
+}
+
+fn has_choice(subject: Subject, pieces: [Piece]) -> Bool {
+  pieces.any(piece => {
+    piece is :choice(choice) and (choice.subject == subject or has_choice(subject, choice.inner))
+  })
+}
+
+// Whether English readers' words ever change with only this value. Special words for 0 don't count.
+fn words_vary(subject: Subject, catalog: Catalog) -> Bool {
+  for who in ["female", "male", ""] {
+    for owner in ["female", "male", ""] {
+      for n in ["1", "5"] {
+        changed = match subject {
+          :who => sent(catalog, "en", "", owner, n)
+          :owner => sent(catalog, "en", who, "", n)
+          :n => sent(catalog, "en", who, owner, "5")
+        }
+
+        if sent(catalog, "en", who, owner, n) != changed { return true }
+      }
+    }
+  }
+
+  false
+}
+
+test "a translation is sent just when it chooses by all that the original's words vary with" (
+  original: List<Piece>,
+  translation: List<Piece>,
+) {
+  language = each(
+    russian,
+    japanese,
+    Definition { ..russian, genders: [] },
+    Definition { ..japanese, genders: ["female"] },
+  )
+  catalog = load(written(original, english), language, written(translation, language))
+  missing = Subject.all.filter(subject => {
+    forms(subject, language).size > 1
+      and words_vary(subject, catalog)
+      and not has_choice(subject, translation)
+  })
+
+  mistakes = summaries(catalog).filter(summary => summary.starts_with("mistake"))
+  expect mistakes == missing.map(subject => "mistake in {language.tag}: {subject.name}")
+  if missing.is_empty() {
+    expect sent(catalog, language.tag).starts_with(language.tag)
+  } else {
+    expect sent(catalog, language.tag) == sent(catalog, "en")
+  }
+}
