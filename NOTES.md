@@ -9,10 +9,6 @@
   `{n} sheep`, nothing tells that from `Page {n}`, so a translation with no choice is accepted, and
   "1 Schafe" is sent. A fallback language with only `other` leaves nearly every message like that. The
   other choice would be to ask for a choice by every number that the service hasn't marked as a label.
-- **Must a translation choose by a person, or by a number that it doesn't show, if the original does?**
-  Today it needn't, since its language may have no use for the choice. So one that says "she" for
-  everyone is sent with no warning, even for an unknown gender. The other choice would be to warn, or
-  to ask for `{who: female, male, neutral {…}}`.
 - **Should "a photo" for 21 keep a translation from being used?** Today it's a warning, and is sent.
   There's none if no wording of that choice shows the number, or if only -1 shares its form.
 - **Should a catalog have a `Close`?** Today a service that reloads often holds every old catalog until
@@ -29,6 +25,10 @@
    with its own plural rules and digit grouping.
 5. A name appears exactly as it was typed, even if it looks like template syntax.
 6. Nothing that a translator writes can crash the service or spoil another template.
+7. If the original's words vary with a person or a number, no translation is sent that never chooses by
+   it, unless its language has only one gender or form to choose.
+8. A translation that's refused is reported on loading, and its readers get the whole message in the
+   fallback language.
 
 ## Other rules
 - A half rounds away from zero, and a number that rounds to zero has no minus sign.
@@ -37,6 +37,8 @@
 - A choice needs all of its language's forms, even one that the message's decimals rule out.
 - The checks for a blank message and for a number with no choice take each choice separately. So they
   may refuse a template for a mix of wordings that no reader gets, from two choices by the same value.
+- A choice that's missing altogether is reported at line 1, column 1. If it's by a number that's shown,
+  the only problem is at the place that shows it.
 - Of two translations of a message into one language, the first that has no mistakes is used, and any
   after it is reported. One into the fallback language is reported too.
 - Only the first mistake in a template's syntax is reported, and warnings wait until it has no mistakes.

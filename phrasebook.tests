@@ -58,7 +58,8 @@ test "a missing form means the whole message falls back, with the fallback's rul
 }
 
 test "a translation with no plural forms falls back, unless its language has none" {
-  catalog = Catalog.load(source([translation("zv", `{n} pikov`), translation("mm", `{n} mi`)]))
+  bare = `{n} pikov {who: female, male, elder, neutral {sel}}`
+  catalog = Catalog.load(source([translation("zv", bare), translation("mm", `{n} mi`)]))
   expect catalog.problems().map(problem => problem.language) == ["zv"]
   expect catalog.added("zv", "1") == "en: She added 1 photo"
   expect catalog.added("mm", "1000") == "mm: 1000 mi"

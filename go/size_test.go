@@ -44,7 +44,8 @@ func TestHostileTemplatesSpoilOnlyThemselves(t *testing.T) {
 		Translation{"walked", "zv", strings.Repeat("{é}", 100_000)},
 		Translation{"added", "zv", nested(32)},
 	))
-	if err != nil || len(problems) != 100_001 || problems[100_000].Column != 299_998 {
+	// The second has a problem for each unknown value, and one for having no choice by "far".
+	if err != nil || len(problems) != 100_002 || problems[100_001].Column != 299_998 {
 		t.Fatal(err, len(problems))
 	}
 	expectText(t, c, "added", "zv", added("Ann", "", 1), "zv: Ann 1")

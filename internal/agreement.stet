@@ -1,4 +1,4 @@
-// Catches a template that has no plural forms at all where it needs them, such as "{n} photos".
+// Catches a template that has no choice where it needs one, such as "{n} photos" or "She wrote".
 
 import ./argument { Fillers }
 import ./filling { chosen, has_all_it_needs }
@@ -7,8 +7,10 @@ import ./number { is_zero }
 import ./parameter { Parameters }
 import ./template { Part, Choice, Wording, Label, Mistake, has_place, point_into }
 
-// A number needs forms if wording varies with it, in this template or in `original`, which is the
-// fallback language's. Nothing else tells "{n} photos" from "Page {n}".
+// A template can't show whether its words ought to vary, so this goes by `original`, which is the
+// fallback language's. A value that its wording varies with needs a choice somewhere. A number
+// needs one wherever it's shown, if wording varies with it in either template. Nothing else tells
+// "{n} photos" from "Page {n}".
 pub fn find_missing_choices(
   parts: [Part],
   original: [Part],
@@ -19,20 +21,27 @@ pub fn find_missing_choices(
   claim result.is_empty() == has_needed_choices(parts, original, parameters, language)
 
   var mistakes = List<Mistake>()
-  if language.plural_forms.size == 1 { return mistakes }
-
   for name, kind in parameters {
-    needs_forms = kind is :number(_) and (varies_with(name, original) or varies_with(name, parts))
+    forms = kind.forms(language)
+    if forms.size <= 1 { continue }
+
+    original_varies = varies_with(name, original)
+    needs_forms = kind is :number(_) and (original_varies or varies_with(name, parts))
     if needs_forms and use_of(name, parts) is :shown_without_choice(at) {
-      each_form = language.plural_forms.map(form => "{form} \{…}").join(" ")
-      explanation =
-        "The words around \"{name}\" depend on the number, so write \{{name}: {each_form}}. "
-          + "If they don't here, write \{{name}: {language.plural_forms.join(", ")} \{…}}."
+      explanation = "The words around \"{name}\" depend on the number, {advice(name, forms)}"
       mistakes.push(Mistake { at, explanation })
+    } else if original_varies and not chooses_by(name, parts) {
+      explanation = "The original's words depend on \"{name}\", {advice(name, forms)}"
+      mistakes.push(Mistake { at: 0, explanation })
     }
   }
 
   mistakes
+}
+
+fn advice(name: Str, forms: [Text]) -> Text {
+  "so write \{{name}: {forms.map(form => "{form} \{…}").join(" ")}}. "
+    + "If they don't here, write \{{name}: {forms.join(", ")} \{…}}."
 }
 
 pub spec fn has_needed_choices(
@@ -41,7 +50,7 @@ pub spec fn has_needed_choices(
   parameters: Parameters,
   language: Language,
 ) -> Bool {
-  every name, kind in parameters {
+  keeps_choices(parts, original, parameters, language) and every name, kind in parameters {
     if kind is :number(_) and needs_choice(name, parts, original, language) {
       not can_be_bare(name, parts)
     }
@@ -111,6 +120,15 @@ pub spec fn can_avoid_choice(name: Str, parts: [Part]) -> Bool {
         and any wording in choice.wordings { can_avoid_choice(name, wording.parts) }
     }
   }
+}
+
+fn chooses_by(name: Str, parts: [Part]) -> Bool {
+  claim result == has_choice(name, parts)
+
+  parts.any(part => {
+    :choice(choice) = part else return false
+    choice.name == name or choice.wordings.any(wording => chooses_by(name, wording.parts))
+  })
 }
 
 fn varies_with(name: Str, parts: [Part]) -> Bool {
