@@ -1,7 +1,7 @@
 // Catches a template that has no choice where it needs one, such as "{n} photos" or "She wrote".
 
 import ./argument { Fillers }
-import ./filling { chosen, has_all_it_needs }
+import ./filling { chosen, filled, has_all_it_needs }
 import ./language { Language }
 import ./number { is_zero }
 import ./parameter { Parameters }
@@ -206,6 +206,35 @@ pub proof fn no_reader_sees_it_bare(name: Str, parts: [Part], fillers: Fillers) 
     if part is :choice(choice) and index_for(choice, fillers) is some(index) {
       no_reader_sees_it_bare(name, choice.wordings[index].parts, fillers)
     }
+  }
+}
+
+// If a template's words can change with nothing but a value's gender or plural form, then
+// translators are asked for a choice by it.
+pub proof fn varying_words_ask_for_a_choice(
+  name: Text,
+  parts: [Part],
+  one: Fillers,
+  another: Fillers,
+) {
+  require has_all_it_needs(parts, one), has_all_it_needs(parts, another)
+  require differ_only_in_form(name, one, another)
+
+  claim if filled(parts, one) != filled(parts, another) { tells_forms_apart(name, parts) }
+
+  last = parts.last() else return
+  varying_words_ask_for_a_choice(name, parts[..parts.size - 1], one, another)
+  if last is :choice(choice) and index_for(choice, one) is some(index) {
+    varying_words_ask_for_a_choice(name, choice.wordings[index].parts, one, another)
+  }
+}
+
+spec fn differ_only_in_form(name: Text, one: Fillers, another: Fillers) -> Bool {
+  every key, filler in one {
+    another.get(key) is some(other)
+      and other.text == filler.text
+      and other.number == filler.number
+      and (key == name or other.form == filler.form)
   }
 }
 
