@@ -98,6 +98,37 @@ func TestBadSourceIsAnError(t *testing.T) {
 	}
 }
 
+// withMarks has one message, which is just a number, in a language that writes numbers with these.
+func withMarks(decimal, group, minus string) Source {
+	language := Language{Tag: "zv", DecimalSeparator: decimal, GroupSeparator: group, MinusSign: minus}
+	if group != "" {
+		language.GroupSizes = []uint8{3}
+	}
+	return Source{
+		Fallback:  "zv",
+		Languages: []Language{language},
+		Messages:  []Message{{"number", []Parameter{{"n", NumberKind, 0, 1}}, "{n}"}},
+	}
+}
+
+func TestMinusSignThatIsASeparatorIsAnError(t *testing.T) {
+	for _, c := range []struct{ decimal, group, minus, separator string }{
+		{".", ",", ".", "decimal"},
+		{".", ",", ",", "group"},
+		{"-", ",", "", "decimal"},
+	} {
+		catalog, _, err := Load(withMarks(c.decimal, c.group, c.minus))
+		var bad *SourceError
+		want := `phrasebook: language "zv": The minus sign is the same as the ` + c.separator + " separator."
+		if catalog != nil || !errors.As(err, &bad) || err.Error() != want {
+			t.Errorf("%q: got %v, want %s", c, err, want)
+		}
+	}
+
+	expectText(t, mustLoad(t, withMarks(".", ",", "−")), "number", "zv", Values{"n": Int(-5)}, "zv: −5")
+	expectText(t, mustLoad(t, withMarks(".", "", "")), "number", "zv", Values{"n": Int(-5)}, "zv: -5")
+}
+
 func TestLanguageThatIsNotUTF8IsAnError(t *testing.T) {
 	source := testSource()
 	source.Languages[1].GroupSeparator = "\xa0"
