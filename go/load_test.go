@@ -1,10 +1,13 @@
 package phrasebook
 
 import (
+	"cmp"
 	"errors"
 	"reflect"
 	"slices"
+	"strings"
 	"testing"
+	"unicode"
 	"unsafe"
 )
 
@@ -127,6 +130,28 @@ func TestMinusSignThatIsASeparatorIsAnError(t *testing.T) {
 
 	expectText(t, mustLoad(t, withMarks(".", ",", "−")), "number", "zv", Values{"n": Int(-5)}, "zv: −5")
 	expectText(t, mustLoad(t, withMarks(".", "", "")), "number", "zv", Values{"n": Int(-5)}, "zv: -5")
+}
+
+func TestLanguageLoadsJustWhenEachMarkInANumberHasOneMeaning(t *testing.T) {
+	marks := []string{".", ",", "-", "−", "\u00a0", "--"}
+	for _, decimal := range marks {
+		for _, group := range append(marks, "") {
+			for _, minus := range append(marks, "") {
+				text := cmp.Or(minus, "-") + "1" + group + "234" + decimal + "5"
+				seen := strings.FieldsFunc(text, unicode.IsDigit)
+				slices.Sort(seen)
+				isClear := len(slices.Compact(seen)) == len(seen)
+
+				catalog, _, err := Load(withMarks(decimal, group, minus))
+				var bad *SourceError
+				if isClear && err == nil {
+					expectText(t, catalog, "number", "zv", Values{"n": Decimal("-1234.5")}, "zv: "+text)
+				} else if isClear || !errors.As(err, &bad) || bad.Problems[0].Language != "zv" {
+					t.Errorf("%q: got %v", text, err)
+				}
+			}
+		}
+	}
 }
 
 func TestLanguageThatIsNotUTF8IsAnError(t *testing.T) {

@@ -39,8 +39,12 @@ pub spec fn NumberStyle.is_clear(self) -> Bool {
     and @minus_sign.size > 0
     and not @group_sizes.has(0)
     and (@group_separator.size > 0) == (@group_sizes.size > 0)
-    and @group_separator != @decimal_separator
+    and are_distinct([@decimal_separator, @group_separator, @minus_sign])
     and digits_in(@decimal_separator.bytes + @group_separator.bytes + @minus_sign.bytes).size == 0
+}
+
+spec fn are_distinct(marks: [Text]) -> Bool {
+  every at, mark in marks { not marks[..at].has(mark) }
 }
 
 pub fn NumberStyle.display(self, number: Number) -> Text {
