@@ -15,7 +15,6 @@
   Go next collects garbage, which can be two minutes.
 - **Should a name that isn't UTF-8 still be sent?** Today it's an error, so a name that was cut off in
   the middle of a character costs its reader the message. The other choice would be to show U+FFFD.
-- **Should a minus sign that equals the decimal separator be refused?** Today -5 then shows as ".5".
 
 ## Rules that must always hold
 1. The wording agrees with the number that the reader sees, after rounding and with its decimals.
@@ -48,5 +47,6 @@
   Other values are ignored, unless they're a zero `Value` or aren't UTF-8.
 - A name or a text that isn't UTF-8 is an error, since it couldn't be shown as it was typed.
 - Nothing is escaped for HTML or isolated for right-to-left text. That's left to delivery.
-- A language is refused if its two separators are the same, they or its minus sign have an ASCII digit,
-  its decimal separator is empty, a group's size is 0, or it has only one of a group separator and sizes.
+- A language is refused if any two of its separators and its minus sign are the same, one of them has an
+  ASCII digit, its decimal separator is empty, a group's size is 0, or it has only one of a group
+  separator and sizes. A minus sign that's left empty counts as "-".

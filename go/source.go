@@ -31,7 +31,7 @@ type Language struct {
 	GroupSizes []uint8
 	// A number with fewer whole digits than this isn't grouped. With 5, it's 1234 but 12,345.
 	MinDigitsToGroup uint8
-	// MinusSign is "-" if it's left empty.
+	// MinusSign is "-" if it's left empty. It can't be the same as either separator.
 	MinusSign string
 }
 

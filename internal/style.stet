@@ -31,6 +31,11 @@ pub fn NumberStyle.flaw(self) -> Str? {
   }
 
   if @has_digits() { return "A separator or the minus sign contains a digit." }
+  if @minus_sign == @decimal_separator {
+    return "The minus sign is the same as the decimal separator."
+  }
+
+  if @minus_sign == @group_separator { return "The minus sign is the same as the group separator." }
   none
 }
 

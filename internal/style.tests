@@ -41,6 +41,8 @@ test "a style whose numbers could be misread has a flaw" {
     NumberStyle { ..english, decimal_separator: "" },
     NumberStyle { ..english, decimal_separator: "," },
     NumberStyle { ..english, minus_sign: "" },
+    NumberStyle { ..english, minus_sign: "." },
+    NumberStyle { ..english, minus_sign: "," },
     NumberStyle { ..english, group_separator: "" },
     NumberStyle { ..english, group_separator: "0" },
     NumberStyle { ..english, group_sizes: [] },
