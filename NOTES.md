@@ -1,20 +1,7 @@
 # Notes
 
 ## Open questions
-- **What if a template in the fallback language is itself wrong?** There's then nothing to fall back
-  on, so the whole load fails, and the service can keep the catalog that it had. The other choice
-  would be to load the rest, and fail each time that message is sent.
-- **Does `{n} photos`, with no choice at all, count as missing its forms?** It does if the fallback
-  template, or the translation elsewhere, has separate wordings for `n`'s forms. If neither does, as in
-  `{n} sheep`, nothing tells that from `Page {n}`, so a translation with no choice is accepted, and
-  "1 Schafe" is sent. A fallback language with only `other` leaves nearly every message like that. The
-  other choice would be to ask for a choice by every number that the service hasn't marked as a label.
-- **Should "a photo" for 21 keep a translation from being used?** Today it's a warning, and is sent.
-  There's none if no wording of that choice shows the number, or if only -1 shares its form.
-- **Should a catalog have a `Close`?** Today a service that reloads often holds every old catalog until
-  Go next collects garbage, which can be two minutes.
-- **Should a name that isn't UTF-8 still be sent?** Today it's an error, so a name that was cut off in
-  the middle of a character costs its reader the message. The other choice would be to show U+FFFD.
+None.
 
 ## Rules that must always hold
 1. The wording agrees with the number that the reader sees, after rounding and with its decimals.
@@ -30,6 +17,8 @@
    fallback language.
 
 ## Other rules
+- A wrong template in the fallback language fails the whole load, since there'd be nothing to fall back
+  on. The service can keep the catalog that it had.
 - A half rounds away from zero, and a number that rounds to zero has no minus sign.
 - Tags, genders and names are compared exactly. So "pt-BR" doesn't find "pt", and "Female" is neutral.
 - The names of values, forms and genders are made of ASCII letters, digits, `_` and `-`.
