@@ -12,7 +12,8 @@ None.
 5. A name appears exactly as it was typed, even if it looks like template syntax.
 6. Nothing that a translator writes can crash the service or spoil another template.
 7. If the original's words vary with a person or a number, no translation is sent that never chooses by
-   it, unless its language has only one gender or form to choose.
+   it, unless its language has only one gender or form to choose. Words for an exact number other than 1
+   don't count as varying.
 8. A translation that's refused is reported on loading, and its readers get the whole message in the
    fallback language.
 
