@@ -26,6 +26,7 @@ None.
 - A choice needs all of its language's forms, even one that the message's decimals rule out.
 - The checks for a blank message and for a number with no choice take each choice separately. So they
   may refuse a template for a mix of wordings that no reader gets, from two choices by the same value.
+- Separate wordings in the original ask for a choice even if they're nested where no reader gets them.
 - A choice that's missing altogether is reported at line 1, column 1. If it's by a number that's shown,
   the only problem is at the place that shows it.
 - Of two translations of a message into one language, the first that has no mistakes is used, and any

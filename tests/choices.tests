@@ -143,6 +143,13 @@ test "a number that's shown with no choice gets just one problem" {
   expect catalog.problems()[0].explanation.starts_with(`The words around "n" depend on the number`)
 }
 
+test "separate wordings ask for a choice even if only -1 reaches them, or no number does" {
+  outer = each("=1 \{a} one, other", "one \{a} other")
+  original = "\{n: {outer} " + `{{n: other {b} one {{who: female, male {c} neutral {d}}}}}}`
+  catalog = load(original, russian, `{n: one, few, many, other {Она}}`)
+  expect summaries(catalog) == ["mistake in ru: who"]
+}
+
 type Subject = who | owner | n
 
 // Which of a choice's labels has a wording of its own. The rest share one, which holds `inner`.
@@ -181,11 +188,20 @@ fn has_choice(subject: Subject, pieces: [Piece]) -> Bool {
   })
 }
 
+fn has_separate_wordings(subject: Subject, pieces: [Piece]) -> Bool {
+  pieces.any(piece => {
+    :choice(choice) = piece else return false
+    is_split =
+      choice.apart is :first_form | :last_form or (choice.apart == :exactly_one and subject == :n)
+    (choice.subject == subject and is_split) or has_separate_wordings(subject, choice.inner)
+  })
+}
+
 // Whether English readers' words ever change with only this value. Special words for 0 don't count.
 fn words_vary(subject: Subject, catalog: Catalog) -> Bool {
   for who in ["female", "male", ""] {
     for owner in ["female", "male", ""] {
-      for n in ["1", "5"] {
+      for n in ["1", "-1", "5"] {
         changed = match subject {
           :who => sent(catalog, "en", "", owner, n)
           :owner => sent(catalog, "en", who, "", n)
@@ -200,7 +216,7 @@ fn words_vary(subject: Subject, catalog: Catalog) -> Bool {
   false
 }
 
-test "a translation is sent just when it chooses by all that the original's words vary with" (
+test "a translation is sent just when it chooses by all that the original words separately" (
   original: List<Piece>,
   translation: List<Piece>,
 ) {
@@ -211,9 +227,13 @@ test "a translation is sent just when it chooses by all that the original's word
     Definition { ..japanese, genders: ["female"] },
   )
   catalog = load(written(original, english), language, written(translation, language))
+  for subject in Subject.all {
+    if words_vary(subject, catalog) { expect has_separate_wordings(subject, original) }
+  }
+
   missing = Subject.all.filter(subject => {
     forms(subject, language).size > 1
-      and words_vary(subject, catalog)
+      and has_separate_wordings(subject, original)
       and not has_choice(subject, translation)
   })
 
