@@ -11,11 +11,17 @@ None.
    with its own plural rules and digit grouping.
 5. A name appears exactly as it was typed, even if it looks like template syntax.
 6. Nothing that a translator writes can crash the service or spoil another template.
-7. If the original's words vary with a person or a number, no translation is sent that never chooses by
-   it, unless its language has only one gender or form to choose. Words for an exact number other than 1
-   don't count as varying.
+7. If the original's words vary with a person, a group or a number, no translation is sent that never
+   chooses by it, unless its language has only one gender or form to choose. Words for an exact number
+   other than 1 don't count as varying.
 8. A translation that's refused is reported on loading, and its readers get the whole message in the
    fallback language.
+9. Everyone in a group is accounted for. The names and `others` add up to its size, and a reader who's
+   shown only some names is also shown one of its two numbers, or gets wording for that exact number.
+10. A group never gets a gender's wording unless everyone in it is known to have that gender.
+11. Nobody is shown a group's `others` when it's 0.
+12. A catalog with no groups sends the same text and refuses the same translations as it did before
+    there were groups.
 
 ## Other rules
 - A wrong template in the fallback language fails the whole load, since there'd be nothing to fall back
@@ -24,8 +30,9 @@ None.
 - Tags, genders and names are compared exactly. So "pt-BR" doesn't find "pt", and "Female" is neutral.
 - The names of values, forms and genders are made of ASCII letters, digits, `_` and `-`.
 - A choice needs all of its language's forms, even one that the message's decimals rule out.
-- The checks for a blank message and for a number with no choice take each choice separately. So they
-  may refuse a template for a mix of wordings that no reader gets, from two choices by the same value.
+- The checks for a blank message, for a number with no choice and for people who vanish take each choice
+  separately. So they may refuse a template for a mix of wordings that no reader gets, from two choices
+  by the same value or group.
 - Separate wordings in the original ask for a choice even if they're nested where no reader gets them.
 - A choice that's missing altogether is reported at line 1, column 1. If it's by a number that's shown,
   the only problem is at the place that shows it.
@@ -35,9 +42,16 @@ None.
 - Explanations are in English.
 - A value may be empty, so a message that's only `{album}` can be sent blank.
 - Every value that a message takes has to be given, even if the reader's template doesn't use it.
-  Other values are ignored, unless they're a zero `Value` or aren't UTF-8.
-- A name or a text that isn't UTF-8 is an error, since it couldn't be shown as it was typed.
+  Other values are ignored, unless they're a zero `Value` or aren't UTF-8. So a value that's called
+  `likers.count` doesn't change the group's size.
+- A name or a text that isn't UTF-8 is an error, since it couldn't be shown as it was typed. That goes
+  for a name that its group leaves out too.
 - Nothing is escaped for HTML or isolated for right-to-left text. That's left to delivery.
 - A language is refused if any two of its separators and its minus sign are the same, one of them has an
   ASCII digit, its decimal separator is empty, a group's size is 0, or it has only one of a group
   separator and sizes. A minus sign that's left empty counts as "-".
+- A joiner that's empty counts as missing, so names are never run together.
+- People in a group aren't compared, so someone who's given twice is named and counted twice.
+- A choice by a group's `count` needs all of its language's forms and may have `=0`, though no group is
+  empty. Warnings take no notice of a wording that's only for a size of 0.
+- A translation into a language with no joiners is still warned that it never shows the original's names.
