@@ -58,6 +58,7 @@ func (s Source) flaws() (problems []Problem) {
 	for _, l := range s.Languages {
 		owner := Problem{Language: l.Tag}
 		checkUTF8(owner, l.Tag, l.DecimalSeparator, l.GroupSeparator, l.MinusSign)
+		checkUTF8(owner, l.PairJoiner, l.MiddleJoiner, l.LastJoiner)
 		checkUTF8(owner, l.Genders...)
 		for _, rule := range l.PluralRules {
 			checkUTF8(owner, rule.Form, rule.Condition)

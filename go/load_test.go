@@ -84,6 +84,9 @@ func TestBadSourceIsAnError(t *testing.T) {
 		`language "zv": A group of digits has the size 0.`: func(s *Source) {
 			s.Languages[1].GroupSizes = []uint8{0}
 		},
+		`language "zv": Joining names needs all three joiners: for a pair, the middle and the last name.`: func(s *Source) {
+			s.Languages[1].PairJoiner = "+"
+		},
 		`message "added": The value "who" needs the kind "text", "person" or "number".`: func(s *Source) {
 			s.Messages[0].Parameters[0].Kind = ""
 		},

@@ -174,6 +174,11 @@ func (l *lender) language(language Language) (c C.phrasebook_Definition) {
 		min_digits_to_group: C.uint8_t(language.MinDigitsToGroup),
 		minus_sign:          l.text(cmp.Or(language.MinusSign, "-")),
 	}
+	c.joiners = C.phrasebook_Joiners{
+		pair:   l.text(language.PairJoiner),
+		middle: l.text(language.MiddleJoiner),
+		last:   l.text(language.LastJoiner),
+	}
 	return c
 }
 

@@ -16,7 +16,7 @@ type Source struct {
 	Translations []Translation
 }
 
-// Language is a language's grammar, and its way of writing numbers.
+// Language is a language's grammar, and its way of writing numbers and lists of names.
 type Language struct {
 	Tag string
 	// A number gets the form of the first rule whose condition holds, or else "other".
@@ -33,6 +33,10 @@ type Language struct {
 	MinDigitsToGroup uint8
 	// MinusSign is "-" if it's left empty. It can't be the same as either separator.
 	MinusSign string
+
+	// These go between a group's names: the two of a pair, those in the middle of a longer list, and
+	// its last two. Give all three or none. With none, a template can't show a group's names.
+	PairJoiner, MiddleJoiner, LastJoiner string
 }
 
 // PluralRule names a form, and says when it's used, in the syntax of Unicode's CLDR.

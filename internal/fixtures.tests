@@ -1,6 +1,7 @@
 // Languages and values for the tests.
 
 import ./argument { Argument, Person }
+import ./joiners { Joiners }
 import ./language { Definition, PluralRule }
 import ./number { Number, Decimals }
 import ./parameter { Parameters }
@@ -17,6 +18,7 @@ pub const english = Definition {
     min_digits_to_group: 0,
     minus_sign: "-",
   },
+  joiners: Joiners { pair: " and ", middle: ", ", last: " and " },
 }
 
 // An invented language, whose rules overlap and look at last digits and decimals.
@@ -35,9 +37,10 @@ pub const zorvan = Definition {
     min_digits_to_group: 5,
     minus_sign: "−",
   },
+  joiners: Joiners { pair: "+", middle: ";", last: "&" },
 }
 
-// An invented language with no plurals, genders or digit grouping.
+// An invented language with no plurals, genders, digit grouping or joiners.
 pub const mimi = Definition {
   tag: "mm",
   plural_rules: [],

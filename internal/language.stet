@@ -1,6 +1,7 @@
 // A language's grammar: which forms of wording it needs, and which one a number or a person gets.
 
 import ./condition { Condition }
+import ./joiners { Joiners }
 import ./number { Number, Decimals }
 import ./style { NumberStyle }
 
@@ -16,6 +17,7 @@ pub data Definition {
   // The genders that have wording of their own, apart from "neutral".
   genders: List<Text>,
   style: NumberStyle,
+  joiners: Joiners = Joiners {},
 }
 
 pub data PluralRule { form: Text, condition: Text }
@@ -25,11 +27,13 @@ pub type Language {
   pub readonly plural_forms: List<Text>,
   pub readonly gender_forms: List<Text>,
   pub readonly style: NumberStyle,
+  pub readonly joiners: Joiners,
   rules: List<Rule>,
 }
   claim @plural_forms.has(other_form) and @gender_forms.has(neutral_form)
   claim every rule in @rules { @plural_forms.has(rule.form) }
   claim @style.is_clear()
+  claim @joiners.are_all_or_none()
 
 type Rule { form: Text, condition: Condition }
 
@@ -41,6 +45,9 @@ pub fn Language.new(definition: Definition) -> Language fails BadDefinition {
 
   if definition.tag.is_empty() { refuse("The language has no tag.") }
   if definition.style.flaw() is some(flaw) { refuse(flaw) }
+  if not definition.joiners.are_all_or_none() {
+    refuse("Joining names needs all three joiners: for a pair, the middle and the last name.")
+  }
 
   var gender_forms = List<Text>()
   for gender in definition.genders {
@@ -52,13 +59,14 @@ pub fn Language.new(definition: Definition) -> Language fails BadDefinition {
 
   rules = parse_rules(definition.plural_rules)
   plural_forms = rules.map(rule => rule.form) + [other_form]
-  (tag, style) = (definition.tag, definition.style)
-  Language { tag, plural_forms, gender_forms, style, rules }
+  (tag, style, joiners) = (definition.tag, definition.style, definition.joiners)
+  Language { tag, plural_forms, gender_forms, style, joiners, rules }
 }
 
 pub spec fn Definition.is_valid(self) -> Bool {
   @tag.size > 0
     and @style.is_clear()
+    and [@joiners.pair, @joiners.middle, @joiners.last].count(joiner => joiner.size > 0) is 0 | 3
     and (every gender in @genders { is_name(gender) })
     and are_valid(@plural_rules)
 }
@@ -75,10 +83,11 @@ spec fn are_valid(rules: [PluralRule]) -> Bool {
   }
 }
 
-// The language has just the forms, rules and number style that the service gave it.
+// The language has just the forms, rules, number style and joiners that the service gave it.
 pub spec fn Language.follows(self, definition: Definition) -> Bool {
   @tag == definition.tag
     and @style == definition.style
+    and @joiners == definition.joiners
     and (every gender in definition.genders { @gender_forms.has(gender) })
     and (every form in @gender_forms { form == neutral_form or definition.genders.has(form) })
     and @plural_forms

@@ -65,6 +65,16 @@ test "a bad definition is refused, with the reason" {
     == "The rule for \"two\" can't be read at column 3: expected = or !=."
 }
 
+test "a language has all three joiners, or none" {
+  joiners = Joiners { pair: each("", "+"), middle: each("", ";"), last: each("", "&") }
+  expect complaint(Definition { ..mimi, joiners })
+    == if joiners.pair + joiners.middle + joiners.last is "" | "+;&" {
+      "accepted"
+    } else {
+      "Joining names needs all three joiners: for a pair, the middle and the last name."
+    }
+}
+
 // The claims about definitions and messages rely on `is_name`, so they'd share a slip in it.
 test "a name has only ASCII letters, digits, _ and -" {
   allowed = "abcdefghijklmnopqrstuvwxyzABCDEFGHIJKLMNOPQRSTUVWXYZ0123456789_-"
