@@ -10,7 +10,8 @@ import ./internal/argument { Argument, BadArgument, are_valid, present_all }
 import ./internal/checking { is_complete }
 import ./internal/filling { fill, filled, complete_templates_can_be_filled }
 import ./internal/language { Definition, Language, is_name, name_rule }
-import ./internal/parameter { Kind, Parameters }
+import ./internal/number { no_decimals }
+import ./internal/parameter { Kind, Parameters, count_name, others_name }
 import ./internal/review { Problem, review, usable }
 import ./internal/template { Part }
 
@@ -263,6 +264,14 @@ fn load_parameters(message: Message) -> Parameters fails BadSource {
     }
 
     parameters[name] = parameter.kind
+    if parameter.kind is :group(max_names) {
+      if max_names < 1 {
+        refuse("The group \"{name}\" has to show at least 1 name.", message.name)
+      }
+
+      parameters[count_name(name)] = :number(no_decimals)
+      parameters[others_name(name)] = :number(no_decimals)
+    }
   }
 
   parameters
@@ -332,6 +341,7 @@ spec fn are_valid_parameters(listed: [Parameter]) -> Bool {
   every at, parameter in listed {
     is_name(parameter.name)
       and (if parameter.kind is :number(decimals) { decimals.min <= decimals.max })
+      and (if parameter.kind is :group(max_names) { max_names >= 1 })
       and every earlier in listed[..at] { earlier.name != parameter.name }
   }
 }

@@ -2,17 +2,20 @@
 
 import ./language { Language, neutral_form }
 import ./number { Number }
-import ./parameter { Kind, Parameters }
+import ./parameter { Kind, Parameters, count_name, others_name, is_groups_number }
 
 pub data Argument { name: Text, value: Value }
 
 // A number is in plain digits, as in "-1234.5", so that it arrives exactly.
-pub type Value = text(Text) | person(Person) | number(Text)
+pub type Value = text(Text) | person(Person) | number(Text) | group(Group)
 pub data Person { name: Text, gender: Text }
+
+// `people` may be just the first few. With no size, they're everyone.
+pub data Group { people: List<Person>, size: Int? }
 
 // `name` is the value's name, and never its contents, so this is safe to log.
 pub data BadArgument { name: Text, reason: Reason }
-pub type Reason = missing | wrong_kind | not_a_number
+pub type Reason = missing | wrong_kind | not_a_number | no_people | size_too_small
 
 // All that a template can learn of a value: the text to show, and what to choose wording by.
 pub data Filler { text: Text, form: Text?, number: Number? }
@@ -32,11 +35,19 @@ pub fn present_all(arguments: [Argument], parameters: Parameters, language: Lang
 
   var fillers = Fillers()
   for name, kind in parameters {
+    if is_groups_number(name) { continue }  // It's presented along with its group.
+
     argument = arguments.first_where(given => given.name == name)
       else fail BadArgument { name, reason: :missing }
 
     fillers[name] = present(argument.value, kind, language) catch reason {
       fail BadArgument { name, reason }
+    }
+
+    if argument.value is :group(group) and kind is :group(max_names) {
+      others = group.count() - group.named(max_names).size
+      fillers[count_name(name)] = present_number(Number.of_count(group.count()), language)
+      fillers[others_name(name)] = present_number(Number.of_count(others), language)
     }
   }
 
@@ -66,6 +77,7 @@ spec fn fits(value: Value, kind: Kind) -> Bool {
     :text(_) => kind == :text
     :person(_) => kind == :person
     :number(digits) => kind is :number(_) and Number.parse(digits) is not none
+    :group(group) => kind is :group(_) and 1 <= group.people.size <= size_of(group)
   }
 }
 
@@ -84,7 +96,31 @@ spec fn presents(filler: Filler, value: Value, kind: Kind, language: Language) -
       and displayed == given.rounded(decimals)
       and filler.text == language.style.display(displayed)
       and filler.form == language.plural_form(displayed)
+    :group(group) =>
+      kind is :group(max_names) and presents_group(filler, group, max_names, language)
   }
+}
+
+// The first people are named, and the group has a gender just when all of it is known to.
+spec fn presents_group(filler: Filler, group: Group, max_names: Int, language: Language) -> Bool {
+  names = names_shown(group, max_names)
+  filler.text.bytes == language.joiners.joined(names, names.size == size_of(group))
+    and filler.number is none
+    and filler.form is some(form)
+    and (form == neutral_form or is_known_to_be(form, group))
+    and every gender in language.gender_forms {
+      if is_known_to_be(gender, group) { form == gender }
+    }
+}
+
+spec fn size_of(group: Group) -> Int { group.size else group.people.size }
+
+spec fn names_shown(group: Group, max_names: Int) -> [Text] {
+  group.people[..max(0, min(max_names, group.people.size))].map(person => person.name)
+}
+
+spec fn is_known_to_be(gender: Text, group: Group) -> Bool {
+  group.people.size == size_of(group) and every person in group.people { person.gender == gender }
 }
 
 fn present(value: Value, kind: Kind, language: Language) -> Filler fails Reason {
@@ -100,13 +136,37 @@ fn present(value: Value, kind: Kind, language: Language) -> Filler fails Reason 
       Filler { text: person.name, form: language.gender_form(person.gender), number: none }
     }
     (:number(digits), :number(decimals)) => {
-      displayed = (Number.parse(digits) else fail Reason.not_a_number).rounded(decimals)
-      Filler {
-        text: language.style.display(displayed),
-        form: language.plural_form(displayed),
-        number: displayed,
-      }
+      given = Number.parse(digits) else fail Reason.not_a_number
+      present_number(given.rounded(decimals), language)
     }
+    (:group(group), :group(max_names)) => present_group(group, max_names, language)
     else => fail Reason.wrong_kind
   }
 }
+
+fn present_number(take displayed: Number, language: Language) -> Filler {
+  Filler {
+    text: language.style.display(displayed),
+    form: language.plural_form(displayed),
+    number: displayed,
+  }
+}
+
+fn present_group(group: Group, max_names: Int, language: Language) -> Filler fails Reason {
+  first = group.people.first() else fail Reason.no_people
+  if group.count() < group.people.size { fail Reason.size_too_small }
+
+  names = group.named(max_names).map(person => person.name)
+  has_one_gender =
+    group.count() == group.people.size and group.people.all(person => person.gender == first.gender)
+
+  Filler {
+    text: language.joiners.join(names, is_whole: names.size == group.count()),
+    form: if has_one_gender { language.gender_form(first.gender) } else { neutral_form },
+    number: none,
+  }
+}
+
+fn Group.count(self) -> Int { @size else @people.size }
+
+fn Group.named(self, max_names: Int) -> [Person] { @people.first_items(max_names) }

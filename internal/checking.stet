@@ -22,7 +22,7 @@ pub spec fn is_complete(parts: [Part], parameters: Parameters, language: Languag
 pub spec fn has_every_form(choice: Choice, kind: Kind, language: Language) -> Bool {
   match kind {
     :text => false
-    :person => every form in language.gender_forms { has_wording(choice, form) }
+    :person | :group(_) => every form in language.gender_forms { has_wording(choice, form) }
     :number(_) => every form in language.plural_forms { has_wording(choice, form) }
   }
 }
@@ -165,7 +165,12 @@ fn missing_forms(choice: Choice, kind: Kind, language: Language) -> List<Mistake
 // Says when a form is used, since its name may not tell a translator much.
 fn purpose(form: Str, kind: Kind, language: Language) -> Text {
   :number(decimals) = kind else {
-    return if form == neutral_form { ", for someone whose gender isn't known" } else { "" }
+    if form != neutral_form { return "" }
+    if kind is :group(_) {
+      return ", for a group whose genders are mixed or aren't all known"
+    }
+
+    return ", for someone whose gender isn't known"
   }
 
   // A choice needs even the forms that its own decimals rule out.

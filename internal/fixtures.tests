@@ -21,6 +21,27 @@ pub const english = Definition {
   joiners: Joiners { pair: " and ", middle: ", ", last: " and " },
 }
 
+pub const french = Definition {
+  ..english,
+  tag: "fr",
+  plural_rules: [PluralRule { form: "one", condition: "i = 0, 1" }],
+  joiners: Joiners { pair: " et ", middle: ", ", last: " et " },
+}
+
+pub const russian = Definition {
+  ..english,
+  tag: "ru",
+  plural_rules: [
+    PluralRule { form: "one", condition: "v = 0 and i % 10 = 1 and i % 100 != 11" },
+    PluralRule { form: "few", condition: "v = 0 and i % 10 = 2..4 and i % 100 != 12..14" },
+    PluralRule {
+      form: "many",
+      condition: "v = 0 and i % 10 = 0, 5..9 or v = 0 and i % 100 = 11..14",
+    },
+  ],
+  joiners: Joiners { pair: " и ", middle: ", ", last: " и " },
+}
+
 // An invented language, whose rules overlap and look at last digits and decimals.
 pub const zorvan = Definition {
   tag: "zv",

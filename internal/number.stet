@@ -17,6 +17,8 @@ pub type Number {
 // How many decimals are shown. Zeros at the end are dropped, down to `min`.
 pub data Decimals { min: u8, max: u8 }
 
+pub const no_decimals = Decimals { min: 0, max: 0 }
+
 // Reads digits with an optional minus sign and decimal point, as in "-12.50".
 pub fn Number.parse(text: Str) -> Number? {
   claim (result is not none) == is_plain_number(text.bytes)
@@ -32,6 +34,18 @@ pub fn Number.parse(text: Str) -> Number? {
   (whole, fraction) = text.trim_prefix("-").cut('.')
   fraction_digits = if fraction is some(written) { try parse_digits(written) } else { [] }
   normalized(text.starts_with("-"), try parse_digits(whole), fraction_digits)
+}
+
+pub fn Number.of_count(count: Int) -> Number {
+  proved require count >= 0
+
+  claim result.is_count(count)
+
+  normalized(false, digits_of(count), [])
+}
+
+pub spec fn Number.is_count(self, count: Int) -> Bool {
+  value_of(@whole) == count and @fraction.size == 0 and not @is_negative
 }
 
 // Returns the number that's displayed for this one. A half rounds away from zero.
@@ -154,6 +168,17 @@ fn parse_digits(text: Str) -> List<Digit>? {
     digits.push(byte - '0')
   }
 
+  digits
+}
+
+fn digits_of(count: Int) -> List<Digit> {
+  proved require count >= 0
+
+  claim value_of(result) == count
+  decreases count
+
+  var digits = if count < 10 { List<Digit>() } else { digits_of(count / 10) }
+  digits.push(Digit(count % 10))
   digits
 }
 

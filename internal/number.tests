@@ -51,3 +51,8 @@ test "rounding agrees with integer arithmetic" (thousandths: i32, a: Places, b: 
   if places > 0 { expected.add(".{(units % 10.pow(places)).zero_pad(places)}") }
   expect rounded("{sign}{size / 1000}.{(size % 1000).zero_pad(3)}", fewest, most) == expected
 }
+
+test "a count has the digits that it's written with" (drawn: Size) {
+  count = each(drawn, 0, 9, 10, Int.max_value())
+  expect Number.of_count(count) == Number.parse("{count}")
+}

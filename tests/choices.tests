@@ -2,28 +2,9 @@
 
 import /phrasebook { Catalog, Source, Message, Parameter, Translation }
 import /internal/argument { Argument, Person }
-import /internal/fixtures { english, mimi }
-import /internal/language { Definition, PluralRule }
+import /internal/fixtures { english, french, russian, mimi }
+import /internal/language { Definition }
 import /internal/number { Decimals }
-
-const french = Definition {
-  ..english,
-  tag: "fr",
-  plural_rules: [PluralRule { form: "one", condition: "i = 0, 1" }],
-}
-
-const russian = Definition {
-  ..english,
-  tag: "ru",
-  plural_rules: [
-    PluralRule { form: "one", condition: "v = 0 and i % 10 = 1 and i % 100 != 11" },
-    PluralRule { form: "few", condition: "v = 0 and i % 10 = 2..4 and i % 100 != 12..14" },
-    PluralRule {
-      form: "many",
-      condition: "v = 0 and i % 10 = 0, 5..9 or v = 0 and i % 100 = 11..14",
-    },
-  ],
-}
 
 const japanese = Definition { ..mimi, tag: "ja" }
 

@@ -1,0 +1,189 @@
+// Messages that name a group of people.
+
+import /phrasebook { Catalog, Source, Message, Parameter, Translation }
+import /internal/argument { Argument, BadArgument, Group, Person, Reason, Value }
+import /internal/fixtures { english, french, russian, mimi }
+import /internal/joiners { Joiners }
+import /internal/language { Definition }
+
+const zed = Definition {
+  ..mimi,
+  tag: "zed",
+  joiners: Joiners { pair: "+", middle: ";", last: "&" },
+}
+
+const likes = `{likers}{likers.others: =0 {} one { and {likers.others} other} `
+  + `other { and {likers.others} others}} {likers.count: one {likes} other {like}} your photo`
+
+const in_zed = `{likers}{likers.others: =0 {} other {/{likers.others}}}`
+
+const in_russian = `{likers}{likers.others: =0 {} one, many { и ещё {likers.others} человек} `
+  + `few, other { и ещё {likers.others} человека}} {likers.count: =1 {{likers: female {оценила} `
+  + `male {оценил} neutral {оценил(а)}}} one, few, many, other {оценили}} фото`
+
+const in_french = `{likers}{likers.others: =0 {} one, other { (+{likers.others})}} : `
+  + `{likers.count: one {{likers: female {ravie} male {ravi} neutral {ravi·e}}} `
+  + `other {{likers: female {ravies} male {ravis} neutral {ravi·es}}}}`
+
+// There's no translation if it's left empty.
+fn load(
+  language: Definition = french,
+  translation: Str = "",
+  original: Str = likes,
+  max_names: Int = 2,
+) -> Catalog {
+  parameters = [Parameter { name: "likers", kind: :group(max_names) }]
+  var translations = List<Translation>()
+  if not translation.is_empty() {
+    template = copy translation.bytes
+    translations.push(Translation { message: "m", language: language.tag, template })
+  }
+
+  Catalog.load(Source {
+    fallback: "en",
+    languages: [english, language],
+    messages: [Message { name: "m", parameters, template: copy original.bytes }],
+    translations,
+  })
+}
+
+fn refusal(original: Str, max_names: Int = 2) -> List<Text> {
+  _ = load(original: original, max_names: max_names) catch e {
+    return e.problems.map(problem => problem.explanation)
+  }
+
+  []
+}
+
+// Each word of `people` is a name, which may have a slash and a gender after it.
+fn group(people: Str, size: Int? = none) -> Value {
+  given = people.words().map(word => {
+    (name, gender) = word.cut('/')
+    Person { name, gender: gender else "" }
+  })
+
+  :group(Group { people: given, size })
+}
+
+fn Catalog.sent(self, tag: Str, likers: Value) -> Text {
+  formatted = @format("m", tag, [Argument { name: "likers", value: likers }])
+  "{formatted.language}: {formatted.text}"
+}
+
+fn Catalog.explanations(self) -> List<Text> {
+  @problems().map(problem => {
+    "{if problem.is_warning { "warning" } else { "mistake" }} at {problem.column}: "
+      + problem.explanation
+  })
+}
+
+test "the first people are named, and the rest are counted" {
+  catalog = load()
+  expect catalog.problems().is_empty()
+  expect catalog.sent("en", group("Ann")) == "en: Ann likes your photo"
+  expect catalog.sent("en", group("Ann Bob", each(none, 2))) == "en: Ann and Bob like your photo"
+  expect catalog.sent("en", group("Ann Bob Cy")) == "en: Ann, Bob and 1 other like your photo"
+  expect catalog.sent("en", group("Ann Bob Cy", 1236))
+    == "en: Ann, Bob and 1,234 others like your photo"
+  expect catalog.sent("en", group("Ann", 3)) == "en: Ann and 2 others like your photo"
+}
+
+test "a size and a limit can be as large as an Int" {
+  expect load(max_names: Int.max_value()).sent("en", group("A B C", Int.max_value()))
+    == "en: A, B, C and 9,223,372,036,854,775,804 others like your photo"
+}
+
+test "names are joined in the reader's language, exactly as they were typed" {
+  catalog = load(zed, in_zed, max_names: 4)
+  expect catalog.problems().is_empty()
+  expect catalog.sent("zed", group("A B")) == "zed: A+B"
+  expect catalog.sent("zed", group("A B C")) == "zed: A;B&C"
+  expect catalog.sent("zed", group("A B C D")) == "zed: A;B;C&D"
+  expect catalog.sent("zed", group("A B C D E")) == "zed: A;B;C;D/1"
+  expect catalog.sent("zed", group(`{likers} B;C`)) == `zed: {likers}+B;C`
+}
+
+test "a language with only one joiner fails the load" {
+  expect load(Definition { ..zed, joiners: Joiners { pair: "+" } }, in_zed) fails _
+}
+
+test "each of a group's numbers has its own form" {
+  catalog = load(russian, in_russian)
+  expect catalog.problems().is_empty()
+  expect catalog.sent("ru", group("Аня/female")) == "ru: Аня оценила фото"
+  expect catalog.sent("ru", group("Аня Боря", 21)) == "ru: Аня, Боря и ещё 19 человек оценили фото"
+  expect catalog.sent("ru", group("Аня Боря", 24)) == "ru: Аня, Боря и ещё 22 человека оценили фото"
+}
+
+test "a group has a gender only if everyone in it is known to have it, named or not" {
+  catalog = load(french, in_french)
+  expect catalog.problems().is_empty()
+  expect catalog.sent("fr", group("Ann/female Bea/female Cat/female", each(none, 3)))
+    == "fr: Ann, Bea (+1) : ravies"
+
+  likers = each(
+    group("Ann/female Bea/female Cat/male"),
+    group("Ann/female Bea/female Cat"),
+    group("Ann/female Bea/female", 3),
+    group("Ann/elder Bea/elder Cat/elder"),
+  )
+  expect catalog.sent("fr", likers) == "fr: Ann, Bea (+1) : ravi·es"
+}
+
+test "a group has to show at least one name" {
+  expect refusal(likes, max_names: each(0, -1, Int.min_value()))
+    == [`The group "likers" has to show at least 1 name.`]
+  expect load(max_names: 1).sent("en", group("Ann Bob")) == "en: Ann and 1 other like your photo"
+}
+
+test "a group that can't be is the caller's mistake in every language" {
+  (likers, reason) = each(
+    (group(""), Reason.no_people),
+    (group("", 5), Reason.no_people),
+    (group("", 0), Reason.no_people),
+    (group("Ann Bob", 1), Reason.size_too_small),
+    (group("Ann Bob Cy", 2), Reason.size_too_small),
+    (group("Ann", 0), Reason.size_too_small),
+    (group("Ann", Int.min_value()), Reason.size_too_small),
+    (:person(Person { name: "Ann", gender: "" }), :wrong_kind),
+  )
+  expect load(french, in_french).sent(each("en", "fr"), likers) fails :bad_argument(BadArgument {
+    name: "likers",
+    reason,
+  })
+}
+
+test "a caller can't set a group's numbers by name" {
+  arguments = [
+    Argument { name: "likers.count", value: :number("7") },
+    Argument { name: "likers", value: group("Ann") },
+    Argument { name: "likers.others", value: :number("7") },
+  ]
+  expect load().format("m", "en", arguments).text == "Ann likes your photo"
+}
+
+test "a group and its numbers are checked as separate values" {
+  end = in_french.char_count() + 1
+  (translation, expected) = each(
+    (
+      `{likers}{likers.others: =0 {} one, other { (+{likers.others})}} aiment votre photo`,
+      `mistake at 1: The original's words depend on "likers.count", so write `
+        + `{likers.count: one {…} other {…}}. If they don't here, write {likers.count: one, other {…}}.`,
+    ),
+    (
+      in_french + ` {likers.size}`,
+      "mistake at {end + 1}: "
+        + `This message has no value called "likers.size". It has "likers", `
+        + `"likers.count" and "likers.others". Leave these names untranslated.`,
+    ),
+    (
+      in_french + `{likers: female, male {}}`,
+      "mistake at {end}: "
+        + `The choice by "likers" has no wording for "neutral". `
+        + `Add neutral {…}, for a group whose genders are mixed or aren't all known.`,
+    ),
+  )
+  catalog = load(french, translation)
+  expect catalog.explanations() == [expected]
+  expect catalog.sent("fr", group("Ann Bob")) == "en: Ann and Bob like your photo"
+}
