@@ -71,7 +71,7 @@ func (s Source) flaws() (problems []Problem) {
 		for _, p := range message.Parameters {
 			checkUTF8(owner, p.Name)
 			if _, known := kindTags[p.Kind]; !known {
-				explanation := fmt.Sprintf(`The value %q needs the kind "text", "person" or "number".`, p.Name)
+				explanation := fmt.Sprintf(`The value %q needs the kind "text", "person", "number" or "group".`, p.Name)
 				problems = append(problems, Problem{Message: message.Name, Explanation: explanation})
 			}
 		}

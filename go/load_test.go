@@ -37,7 +37,7 @@ func testSource(translations ...Translation) Source {
 			Template:   "{far} {far: one {mile} other {miles}}",
 		}, {
 			Name:       "rated",
-			Parameters: []Parameter{{"album", TextKind, 0, 0}, {"stars", NumberKind, 1, 1}},
+			Parameters: []Parameter{{"album", TextKind, 0, 0, 0}, {"stars", NumberKind, 1, 1, 0}},
 			Template:   "{album}: {stars} {stars: one {star} other {stars}}",
 		}},
 		Translations: translations,
@@ -87,7 +87,7 @@ func TestBadSourceIsAnError(t *testing.T) {
 		`language "zv": Joining names needs all three joiners: for a pair, the middle and the last name.`: func(s *Source) {
 			s.Languages[1].PairJoiner = "+"
 		},
-		`message "added": The value "who" needs the kind "text", "person" or "number".`: func(s *Source) {
+		`message "added": The value "who" needs the kind "text", "person", "number" or "group".`: func(s *Source) {
 			s.Messages[0].Parameters[0].Kind = ""
 		},
 		`message "rated", language "en", line 1, column 1: This can come out blank. Write the whole message.`: func(s *Source) {
@@ -113,7 +113,7 @@ func withMarks(decimal, group, minus string) Source {
 	return Source{
 		Fallback:  "zv",
 		Languages: []Language{language},
-		Messages:  []Message{{"number", []Parameter{{"n", NumberKind, 0, 1}}, "{n}"}},
+		Messages:  []Message{{"number", []Parameter{{"n", NumberKind, 0, 1, 0}}, "{n}"}},
 	}
 }
 

@@ -125,18 +125,28 @@ func (l *lender) setValue(c *C.phrasebook_Value, value Value) {
 		*member[C.phrasebook_Text](&c.anon0) = l.text(value.text)
 	case PersonKind:
 		c.kind = C.phrasebook_Value_person
-		person := member[C.phrasebook_Person](&c.anon0)
-		person.name, person.gender = l.text(value.text), l.key(value.gender)
+		*member[C.phrasebook_Person](&c.anon0) = l.person(Member{value.text, value.gender})
 	case NumberKind:
 		c.kind = C.phrasebook_Value_number
 		*member[C.phrasebook_Text](&c.anon0) = l.text(value.text)
+	case GroupKind:
+		c.kind = C.phrasebook_Value_group
+		group := member[C.phrasebook_Group](&c.anon0)
+		group.people.data, group.people.size = lendList(l, value.group.people, l.person)
+		group.size.is_some, group.size.value = C.bool(value.group.hasSize), C.int64_t(value.group.size)
 	}
 }
 
+func (l *lender) person(person Member) C.phrasebook_Person {
+	return C.phrasebook_Person{name: l.text(person.Name), gender: l.key(person.Gender)}
+}
+
 var reasons = [...]error{
-	C.phrasebook_Reason_missing:      ErrMissingValue,
-	C.phrasebook_Reason_wrong_kind:   ErrWrongKind,
-	C.phrasebook_Reason_not_a_number: ErrNotANumber,
+	C.phrasebook_Reason_missing:        ErrMissingValue,
+	C.phrasebook_Reason_wrong_kind:     ErrWrongKind,
+	C.phrasebook_Reason_not_a_number:   ErrNotANumber,
+	C.phrasebook_Reason_no_people:      ErrNoPeople,
+	C.phrasebook_Reason_size_too_small: ErrSizeTooSmall,
 }
 
 func goFormatError(failure *C.phrasebook_FormatError) error {
@@ -153,6 +163,7 @@ var kindTags = map[Kind]C.uint8_t{
 	TextKind:   C.phrasebook_Kind_text,
 	PersonKind: C.phrasebook_Kind_person,
 	NumberKind: C.phrasebook_Kind_number,
+	GroupKind:  C.phrasebook_Kind_group,
 }
 
 func (l *lender) source(source Source) (c C.phrasebook_Source) {
@@ -196,6 +207,10 @@ func (l *lender) message(message Message) (c C.phrasebook_Message) {
 func (l *lender) parameter(parameter Parameter) (c C.phrasebook_Parameter) {
 	c.name = l.text(parameter.Name)
 	c.kind.kind = kindTags[parameter.Kind]
+	if parameter.Kind == GroupKind {
+		*member[C.int64_t](&c.kind.anon0) = C.int64_t(parameter.MaxNames)
+		return c
+	}
 	*member[C.phrasebook_Decimals](&c.kind.anon0) = C.phrasebook_Decimals{
 		min: C.uint8_t(parameter.MinDecimals),
 		max: C.uint8_t(parameter.MaxDecimals),

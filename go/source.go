@@ -56,6 +56,8 @@ type Parameter struct {
 	Kind Kind
 	// A number is rounded to MaxDecimals, and zeros at its end are dropped, down to MinDecimals.
 	MinDecimals, MaxDecimals uint8
+	// MaxNames is the most names of a group that are shown. It has to be at least 1.
+	MaxNames int
 }
 
 // Kind says what sort of value a Parameter is.
@@ -65,6 +67,7 @@ const (
 	TextKind   Kind = "text"
 	PersonKind Kind = "person"
 	NumberKind Kind = "number"
+	GroupKind  Kind = "group"
 )
 
 // Translation is a translator's template for one message.
