@@ -18,6 +18,7 @@ pub type Number {
 pub data Decimals { min: u8, max: u8 }
 
 pub const no_decimals = Decimals { min: 0, max: 0 }
+pub const zero = Number.of_count(0)
 
 // Reads digits with an optional minus sign and decimal point, as in "-12.50".
 pub fn Number.parse(text: Str) -> Number? {

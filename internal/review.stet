@@ -1,5 +1,6 @@
 // Takes one template from its bytes to either usable parts or a list of problems.
 
+import ./accounting { find_group_mistakes, accounts_for_groups }
 import ./agreement { find_missing_choices, has_needed_choices }
 import ./checking { find_mistakes, is_complete, is_correct }
 import ./language { Language }
@@ -55,6 +56,7 @@ pub fn review(
 
   mistakes = find_mistakes(parts, parameters, language)
     + find_missing_choices(parts, original, parameters, language)
+    + find_group_mistakes(parts, parameters, language)
   if not mistakes.is_empty() {
     proof places_are_characters(mistakes, parts, text)
     problems.append(locate(mistakes, text, origin))
@@ -76,7 +78,8 @@ pub spec fn usable(
   text = try source.utf8()
   if parse(text) returns parts
       and is_correct(parts, parameters, language)
-      and has_needed_choices(parts, original, parameters, language) {
+      and has_needed_choices(parts, original, parameters, language)
+      and accounts_for_groups(parts, parameters, language) {
     parts
   } else {
     none

@@ -187,3 +187,76 @@ test "a group and its numbers are checked as separate values" {
   expect catalog.explanations() == [expected]
   expect catalog.sent("fr", group("Ann Bob")) == "en: Ann and Bob like your photo"
 }
+
+test "a language with no joiners can't show names, but can show the numbers" {
+  catalog = load(mimi, in_zed, max_names: 4)
+  expect catalog.explanations() == [
+    `mistake at 1: This language has no joiners, so it can't show the names in "likers". `
+      + `Write {likers.count} in their place, or ask for the language to be given joiners.`,
+  ]
+  expect catalog.sent("mm", group("A B")) == "en: A and B like your photo"
+  expect load(mimi, `{likers: neutral {{likers.count} mi}}`).sent("mm", group("A B")) == "mm: 2 mi"
+}
+
+const verb = ` {likers.count: one {aime} other {aiment}} votre photo`
+
+test "a translation in which people can vanish falls back" {
+  catalog = load(
+    french,
+    each(
+      `{likers}{likers.others: one, other {}}` + verb,
+      `{likers}{likers.others: =0, one {} other { et {likers.others} autres}}` + verb,
+    ),
+  )
+  expect catalog.explanations() == [
+    `mistake at 1: This can show some of the names in "likers" with no sign of the rest. `
+      + `Show {likers.count}, or write {likers.others: =0 {} one, other {… {likers.others} …}}. `
+      + `Only a wording that's just for exact numbers, such as =1, can do without.`,
+  ]
+  expect catalog.sent("fr", group("Ann Bob")) == "en: Ann and Bob like your photo"
+}
+
+test "a translation that can say '0 others' falls back" {
+  catalog =
+    load(french, `{likers} et {likers.others} {likers.others: one {autre} other {autres}}` + verb)
+  expect catalog.explanations() == [
+    `mistake at 13: "likers.others" can be 0 here. Give 0 a wording that doesn't show it, `
+      + `as in {likers.others: =0 {} one, other {… {likers.others} …}}.`,
+  ]
+  expect catalog.sent("fr", group("Ann Bob")) == "en: Ann and Bob like your photo"
+}
+
+test "wording for an exact number accounts for everyone" {
+  catalog = load(
+    original: `{likers.count: =1 {{likers} likes it} one, other {{likers.count} people like it}}`
+  )
+  expect catalog.problems().is_empty()
+  expect catalog.sent("en", group("Ann")) == "en: Ann likes it"
+  expect catalog.sent("en", group("Ann", 21)) == "en: 21 people like it"
+}
+
+test "an original in which people can vanish fails the load" {
+  original = each(
+    `{likers} liked it`,
+    `{likers.count: one {{likers}} other {{likers.count}}}`,
+    `{likers}{likers: female, male { ({likers.count})} neutral {}}`,
+    // No reader gets both of the empty wordings, but each choice is taken separately.
+    `{likers}{likers: female {{likers.count}} male, neutral {}}`
+      + `{likers: female {} male, neutral {{likers.count}}}`,
+  )
+  expect refusal(original).map(explanation => explanation.contains("no sign of the rest")) == [true]
+}
+
+test "only a choice by 'others' that sets 0 apart keeps it from being shown as 0" {
+  original = each(
+    `{likers.others}`,
+    `{likers.others: =0, one {{likers.others}} other {-}}`,
+    `{likers.others: =1 {-} one, other {{likers.others}}}`,
+    `{likers.others: =0 {} one, other {+}}{likers.others}`,
+    `{likers.count: =0 {-} one, other {{likers.others}}}`,
+  )
+  expect refusal(original).map(explanation => explanation.contains("can be 0 here")) == [true]
+  expect refusal(
+    `{likers.others: =0 {-} one, other {{likers: female, male, neutral {{likers.others}}}}}`
+  ).is_empty()
+}
