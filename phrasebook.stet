@@ -147,8 +147,16 @@ fn Catalog.add(edit self, translation: Translation) {
   }
 
   original = entry.templates[@fallback]
-  parts =
-    review(translation.template, original, message, entry.parameters, language, edit @problems)
+  fallback = @languages[@fallback]
+  parts = review(
+    translation.template,
+    original,
+    message,
+    entry.parameters,
+    language,
+    fallback,
+    edit @problems,
+  )
 
   // A copy has none of the spare room that the parser's lists grew with.
   if parts is some(usable) { entry.templates[tag] = copy usable }
@@ -233,7 +241,8 @@ fn load_messages(
     if entries.has(name) { refuse("The message is defined twice.", message: name) }
 
     parameters = load_parameters(message)
-    if review(message.template, [], name, parameters, language, edit problems) is some(parts) {
+    if review(message.template, [], name, parameters, language, language, edit problems)
+        is some(parts) {
       entries[name] = Entry { parameters, templates: Map.of_pairs([(fallback, parts)]) }
     }
   }

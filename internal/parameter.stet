@@ -16,6 +16,7 @@ pub fn others_name(group: Str) -> Text { group + ".others" }
 
 // No name that a message lists has a dot in it.
 pub fn is_groups_number(name: Str) -> Bool { name.has('.') }
+pub fn is_count(name: Str) -> Bool { name.ends_with(".count") }
 
 // Returns the forms that a choice by this kind of value has to have wording for.
 pub fn Kind.forms(self, language: Language) -> [Text] {

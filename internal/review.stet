@@ -28,6 +28,7 @@ pub fn review(
   message: Str,
   parameters: Parameters,
   language: Language,
+  fallback: Language,
   edit problems: List<Problem>,
 ) -> List<Part>? {
   claim if result is some(parts) { is_complete(parts, parameters, language) }
@@ -63,7 +64,7 @@ pub fn review(
     return none
   }
 
-  warnings = find_warnings(parts, original, parameters, language)
+  warnings = find_warnings(parts, original, parameters, language, fallback)
   problems.append(locate(warnings, text, Problem { ..origin, is_warning: true }))
   parts
 }

@@ -3,7 +3,8 @@ import ./fixtures { english, parameters }
 // Returns whether the template can be used, and where its mistakes are.
 fn verdict(source: [u8]) -> (Bool, List<(Int, Int)>) {
   var problems = List<Problem>()
-  parts = review(source, [], "hello", parameters, Language.new(english), edit problems)
+  language = Language.new(english)
+  parts = review(source, [], "hello", parameters, language, language, edit problems)
   expect problems.all(problem => problem.message == "hello" and problem.language == "en")
   problems.retain(problem => not problem.is_warning)
   (parts is not none, problems.map(problem => (problem.line, problem.column)))

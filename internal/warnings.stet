@@ -2,12 +2,64 @@
 // used.
 
 import ./language { Language }
-import ./number { Number, Decimals }
-import ./parameter { Parameters }
+import ./number { Number, Decimals, no_decimals, zero }
+import ./parameter { Parameters, is_count }
 import ./phrases { listed }
-import ./template { Part, Choice, Wording, Mistake, point_into }
+import ./template { Part, Choice, Wording, Mistake, has_place, point_into }
 
+// `fallback` is the language that `original` is in.
 pub fn find_warnings(
+  parts: [Part],
+  original: [Part],
+  parameters: Parameters,
+  language: Language,
+  fallback: Language,
+) -> List<Mistake> {
+  claim point_into(result, parts)
+
+  // This saves copying the templates.
+  if not parameters.any((_, kind) => kind is :group(_)) {
+    return check_values(parts, original, parameters, language)
+  }
+
+  reachable = without_empty_groups(parts, language)
+  check_values(reachable, without_empty_groups(original, fallback), parameters, language)
+}
+
+// No group is empty, so no reader gets a wording that's only for a size of 0.
+fn without_empty_groups(parts: [Part], language: Language) -> List<Part> {
+  claim every at: Size {
+    if has_place(result, at) { has_place(parts, at) }
+  }
+
+  var kept = List<Part>()
+  for part in parts {
+    :choice(choice) = part else {
+      kept.push(part)
+      continue
+    }
+
+    var wordings = List<Wording>()
+    for wording in choice.wordings {
+      if is_count(choice.name) and is_only_for_zero(wording, language) { continue }
+      wordings.push(Wording { ..wording, parts: without_empty_groups(wording.parts, language) })
+    }
+
+    kept.push(:choice(Choice { ..choice, wordings }))
+  }
+
+  kept
+}
+
+fn is_only_for_zero(wording: Wording, language: Language) -> Bool {
+  wording.labels.all(label => match label {
+    :exact(number) => number == zero
+    :form(form) => form == language.plural_form(zero)
+      and language.examples_of(form, no_decimals, except: [zero]).is_empty()
+  })
+}
+
+fn check_values(
   parts: [Part],
   original: [Part],
   parameters: Parameters,
@@ -70,10 +122,11 @@ fn examples_for(
   decimals: Decimals,
   language: Language,
 ) -> List<Text> {
-  var numbers = List<Text>()
+  var numbers = List<Text>(), except = exact_numbers(choice)
+  if is_count(choice.name) { except.push(zero) }
   for label in wording.labels {
     :form(form) = label else continue
-    examples = language.examples_of(form, decimals, except: exact_numbers(choice))
+    examples = language.examples_of(form, decimals, except)
     numbers.append(examples.map(number => "{number}"))
   }
 

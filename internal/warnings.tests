@@ -3,7 +3,8 @@ import ./language { Definition, PluralRule }
 import ./template { parse }
 
 fn warnings(definition: Definition, source: Str, original: Str = "") -> List<Text> {
-  found = find_warnings(parse(source), parse(original), parameters, Language.new(definition))
+  language = Language.new(definition)
+  found = find_warnings(parse(source), parse(original), parameters, language, language)
   found.map(warning => "{warning.at}: {warning.explanation}")
 }
 

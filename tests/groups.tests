@@ -4,7 +4,7 @@ import /phrasebook { Catalog, Source, Message, Parameter, Translation }
 import /internal/argument { Argument, BadArgument, Group, Person, Reason, Value }
 import /internal/fixtures { english, french, russian, mimi }
 import /internal/joiners { Joiners }
-import /internal/language { Definition }
+import /internal/language { Definition, PluralRule }
 
 const zed = Definition {
   ..mimi,
@@ -31,6 +31,7 @@ fn load(
   translation: Str = "",
   original: Str = likes,
   max_names: Int = 2,
+  fallback: Definition = english,
 ) -> Catalog {
   parameters = [Parameter { name: "likers", kind: :group(max_names) }]
   var translations = List<Translation>()
@@ -41,7 +42,7 @@ fn load(
 
   Catalog.load(Source {
     fallback: "en",
-    languages: [english, language],
+    languages: [fallback, language],
     messages: [Message { name: "m", parameters, template: copy original.bytes }],
     translations,
   })
@@ -259,4 +260,46 @@ test "only a choice by 'others' that sets 0 apart keeps it from being shown as 0
   expect refusal(
     `{likers.others: =0 {-} one, other {{likers: female, male, neutral {{likers.others}}}}}`
   ).is_empty()
+}
+
+const someone = `{likers.count: one {Someone likes it} other {{likers.count} people like it}}`
+
+test "a form that means 0 and 1 hides no size" {
+  catalog = load(
+    french,
+    `{likers.count: one {Une personne aime} other {{likers.count} personnes aiment}}`,
+    original: someone,
+  )
+  expect catalog.problems().is_empty()
+}
+
+test "a form that means several sizes does, and 0 isn't given as one of them" {
+  catalog = load(russian, `{likers.count: many {много} one, few, other {{likers.count}}}`, someone)
+  expect catalog.explanations() == [
+    `warning at 16: This wording is used for 5, 6, 7 and 8, but doesn't show the number. `
+      + `To show it, write {likers.count}.`,
+  ]
+}
+
+test "0 does count as a number of others" {
+  catalog = load(
+    french,
+    `{likers.others: one {-} other {{likers.others: =0 {-} one, other {{likers.others}}}}}`,
+    original: "Liked",
+  )
+  expect catalog.explanations().map(text => text.contains("is used for 0 and 1,")) == [true]
+}
+
+test "no warning comes from a wording that's only for a size of 0" {
+  rules = [PluralRule { form: "zero", condition: "n = 0" }] + english.plural_rules
+  fallback = Definition { ..english, plural_rules: rules }
+  (only_zero, rest) =
+    each(("=0", "zero, one, other"), ("zero", "one, other"), ("=0, zero", "one, other"))
+
+  // Otherwise the original would be warned that it hides the size, and the French that it never
+  // shows it.
+  original = "\{likers.count: {only_zero} \{\{likers.count} likes} {rest} \{Liked}}"
+  expect load(french, `{likers.count: one, other {Aimée}}`, original, fallback: fallback)
+    .problems()
+    .is_empty()
 }
