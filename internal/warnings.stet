@@ -78,9 +78,47 @@ fn check_values(
     if kind is :number(decimals) {
       warnings.append(find_hidden_numbers(name, decimals, parts, language))
     }
+
+    if is_count(name) and not shows(name, parts) {
+      warnings.append(find_false_singulars(name, parts, language))
+    }
   }
 
   warnings
+}
+
+const largest_size_tried = 200
+const sizes_above_one = List.filled_by(largest_size_tried - 1, n => Number.of_count(n + 2))
+const one = Number.of_count(1)
+
+// A form agrees with a number that's shown. Russian's "one" also means 21, but "Ann, Bob and 19
+// others" need a plural verb.
+fn find_false_singulars(count: Str, parts: [Part], language: Language) -> List<Mistake> {
+  claim point_into(result, parts)
+
+  var warnings = List<Mistake>()
+  for part in parts {
+    :choice(choice) = part else continue
+    if choice.name == count and leaves_one_to_its_form(choice) {
+      form = language.plural_form(one)
+      if sizes_above_one.first_where(size => language.plural_form(size) == form) is some(size) {
+        explanation = "\"{count}\" has the form \"{form}\" for {size} people as well as for 1. "
+          + "Add =1 \{…} for one person, and word \"{form}\" for several."
+        warnings.push(Mistake { at: choice.at, explanation })
+      }
+    }
+
+    for wording in choice.wordings {
+      warnings.append(find_false_singulars(count, wording.parts, language))
+    }
+  }
+
+  warnings
+}
+
+fn leaves_one_to_its_form(choice: Choice) -> Bool {
+  choice.wordings.count(wording => wording.labels.any(label => label is :form(_))) > 1
+    and not choice.wordings.any(wording => wording.has_exact(one))
 }
 
 // In English, "one" only means 1, so "a photo" will do. In other languages it may mean 21 too.

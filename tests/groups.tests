@@ -303,3 +303,36 @@ test "no warning comes from a wording that's only for a size of 0" {
     .problems()
     .is_empty()
 }
+
+test "a verb that would be singular for 21 people is warned of, and still sent" {
+  translation = in_russian.replace("=1", "one").replace("one, few, many, other", "few, many, other")
+  catalog = load(russian, translation)
+  column = translation.cut_text(`{likers.count`).0.char_count() + 1
+  expect catalog.explanations() == [
+    "warning at {column}: "
+      + `"likers.count" has the form "one" for 21 people as well as for 1. `
+      + `Add =1 {…} for one person, and word "one" for several.`,
+  ]
+  expect catalog.sent("ru", group("Аня/female")) == "ru: Аня оценила фото"
+}
+
+test "that warning needs a hidden size, separate wordings for forms, and no =1" {
+  (translation, warnings) = each(
+    (`{likers: female, male, neutral {{likers.count: one {a} few, many, other {b}}}}`, 1),
+    (`{likers.count: =2 {c} one {a} few, many, other {b}}`, 1),
+    (`{likers.count: one {a} few, many, other {b}} {likers.count}`, 0),
+    (`{likers.count: =2 {a} one, few, many, other {b}}`, 0),
+    (`{likers.count: =1 {c} one {a} few, many, other {b}}`, 0),
+    (`{likers.others: one {a} few, many, other {b}}`, 0),
+  )
+  problems = load(russian, translation, original: "Liked").problems().map(found => found.is_warning)
+  expect problems == List.filled(warnings, true)
+}
+
+test "it's given just when a size from 2 to 200 has the form of 1, even in an original" {
+  (condition, warnings) =
+    each(("n = 0, 1", 0), ("n = 1, 2", 1), ("n = 1, 200", 1), ("n = 1, 201", 0), ("n = 2", 1))
+  fallback = Definition { ..english, plural_rules: [PluralRule { form: "one", condition }] }
+  catalog = load(original: `{likers.count: one {a} other {b}}`, fallback: fallback)
+  expect catalog.problems().size == warnings
+}
