@@ -7,7 +7,10 @@
       "genders": ["female", "male"],
       "decimalSeparator": ".",
       "groupSeparator": ",",
-      "groupSizes": [3]
+      "groupSizes": [3],
+      "pairJoiner": " and ",
+      "middleJoiner": ", ",
+      "lastJoiner": " and "
     },
     {
       "tag": "zorvan",
@@ -19,7 +22,10 @@
       "genders": ["female", "male", "elder"],
       "decimalSeparator": ",",
       "groupSeparator": "'",
-      "groupSizes": [3, 2]
+      "groupSizes": [3, 2],
+      "pairJoiner": " u ",
+      "middleJoiner": "; ",
+      "lastJoiner": " ut "
     }
   ],
   "messages": [
@@ -32,6 +38,11 @@
       "name": "walk_finished",
       "parameters": [{"name": "distance", "kind": "number", "maxDecimals": 1}],
       "template": "You walked {distance} {distance: one {mile} other {miles}}."
+    },
+    {
+      "name": "photo_liked",
+      "parameters": [{"name": "likers", "kind": "group", "maxNames": 2}],
+      "template": "{likers}{likers.others: =0 {} one { and {likers.others} other} other { and {likers.others} others}} {likers.count: one {likes} other {like}} your photo."
     }
   ],
   "translations": [
@@ -44,6 +55,11 @@
       "message": "walk_finished",
       "language": "zorvan",
       "template": "Tu gadar {distance} {distance: one {vel} few {vela} other {velov}}."
+    },
+    {
+      "message": "photo_liked",
+      "language": "zorvan",
+      "template": "{likers}{likers.others: =0 {} one { ut {likers.others} dren} few, part, other { ut {likers.others} drenov}} mir{likers: female {a} male {o} elder {um} neutral {}}{likers.count: =1 {} one, few, part, other {ri}} tu pik."
     }
   ]
 }

@@ -19,12 +19,20 @@ type notification struct {
 	values  phrasebook.Values
 }
 
+var (
+	ann = phrasebook.Member{Name: "Ann", Gender: "female"}
+	bea = phrasebook.Member{Name: "Bea", Gender: "female"}
+)
+
 var outbox = []notification{
 	photosAdded("Ann", "female", 1),
 	photosAdded("Oru", "elder", 3),
 	photosAdded("{count}", "", 1234561),
 	{"walk_finished", phrasebook.Values{"distance": phrasebook.Float(0.96)}},
 	{"walk_finished", phrasebook.Values{"distance": phrasebook.Float(1234.56)}},
+	{"photo_liked", phrasebook.Values{"likers": phrasebook.Group(ann)}},
+	{"photo_liked", phrasebook.Values{"likers": phrasebook.Group(ann, bea)}},
+	{"photo_liked", phrasebook.Values{"likers": phrasebook.GroupOfSize(1236, ann, bea)}},
 }
 
 func photosAdded(name, gender string, count int64) notification {

@@ -11,6 +11,9 @@ func Example() {
 	// [en] {count} added 1,234,561 photos to their album.
 	// [en] You walked 1 mile.
 	// [en] You walked 1,234.6 miles.
+	// [en] Ann likes your photo.
+	// [en] Ann and Bea like your photo.
+	// [en] Ann, Bea and 1,234 others like your photo.
 	//
 	// To a reader of zorvan:
 	// [zorvan] Ann sela 1 pik.
@@ -18,4 +21,7 @@ func Example() {
 	// [zorvan] {count} sel 12'34'561 pik.
 	// [en] You walked 1 mile.
 	// [en] You walked 1,234.6 miles.
+	// [zorvan] Ann mira tu pik.
+	// [zorvan] Ann u Bea mirari tu pik.
+	// [zorvan] Ann; Bea ut 1'234 drenov mirri tu pik.
 }
