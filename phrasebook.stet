@@ -5,13 +5,16 @@ part proofs/phrasebook
 // A panic while loading would cost the service every template, and not just the one at fault.
 must only panic explicitly
 
+import ./internal/accounting { accounts_for_groups, misleads_nobody, accounting_misleads_nobody }
 import ./internal/agreement { keeps_choices }
 import ./internal/argument { Argument, BadArgument, are_valid, present_all }
 import ./internal/checking { is_complete }
 import ./internal/filling { fill, filled, complete_templates_can_be_filled }
 import ./internal/language { Definition, Language, is_name, name_rule }
 import ./internal/number { no_decimals }
-import ./internal/parameter { Kind, Parameters, count_name, others_name }
+import ./internal/parameter {
+  Kind, Parameters, count_name, others_name, is_number_of, have_whole_groups,
+}
 import ./internal/review { Problem, review, usable }
 import ./internal/template { Part }
 
@@ -37,8 +40,8 @@ pub type Catalog {
   entries: Map<Text, Entry>,
   problems: List<Problem>,
 }
-  // Every message can be sent, and no template is ever kept that lacks a form, or drops a choice
-  // that the original's words depend on.
+  // Every message can be sent, and no template is ever kept that lacks a form, drops a choice
+  // that the original's words depend on, or misreports a group.
   claim every _, entry in @entries { entry.is_sound(@fallback, @languages) }
   claim every tag, language in @languages { language.tag == tag }
 
@@ -46,10 +49,11 @@ pub type Catalog {
 type Entry { parameters: Parameters, templates: Map<Text, List<Part>> }
 
 spec fn Entry.is_sound(self, fallback: Text, languages: Map<Text, Language>) -> Bool {
-  @templates.has(fallback) and every tag, parts in @templates {
+  have_whole_groups(@parameters) and @templates.has(fallback) and every tag, parts in @templates {
     languages.get(tag) is some(language)
       and is_complete(parts, @parameters, language)
       and keeps_choices(parts, @templates[fallback], @parameters, language)
+      and accounts_for_groups(parts, @parameters, language)
   }
 }
 
@@ -119,6 +123,15 @@ export fn Catalog.format(self, message: Str, language: Str, arguments: [Argument
     )
   }
 
+  // Nobody in a group vanishes, and nobody reads "and 0 others".
+  claim if succeeds {
+    misleads_nobody(
+      @entries[message].templates[result.language],
+      @entries[message].parameters,
+      present_all(arguments, @entries[message].parameters, @languages[result.language]),
+    )
+  }
+
   entry = @entries.get(message) else fail :unknown_message
   tag: Str = if entry.templates.has(language) { language } else { @fallback }
   fillers = present_all(arguments, entry.parameters, @languages[tag]) catch e {
@@ -132,6 +145,7 @@ export fn Catalog.format(self, message: Str, language: Str, arguments: [Argument
     entry.parameters,
     @languages[tag],
   )
+  proof accounting_misleads_nobody(entry.templates[tag], entry.parameters, @languages[tag], fillers)
   fill(edit text, entry.templates[tag], fillers)
   Formatted { text, language: tag }
 }
@@ -253,11 +267,14 @@ fn load_messages(
 
 fn load_parameters(message: Message) -> Parameters fails BadSource {
   claim succeeds == are_valid_parameters(message.parameters)
-  claim if succeeds { are_listed_in(result, message.parameters) }
+  claim if succeeds {
+    are_listed_in(result, message.parameters) and have_whole_groups(result)
+  }
 
   var parameters = Parameters()
   for at, parameter in message.parameters {
     invariant are_listed_in(parameters, message.parameters[..at])
+    invariant have_whole_groups(parameters)
 
     name = parameter.name
     if not is_name(name) { refuse("The value \"{name}\" {name_rule}", message.name) }
@@ -378,7 +395,10 @@ spec fn has_messages(
 spec fn are_listed_in(parameters: Parameters, listed: [Parameter]) -> Bool {
   (every parameter in listed { parameters.get(parameter.name) == parameter.kind })
     and every name, _ in parameters {
-      any parameter in listed { parameter.name == name }
+      any parameter in listed {
+        parameter.name == name
+          or (parameter.kind is :group(_) and is_number_of(parameter.name, name))
+      }
     }
 }
 

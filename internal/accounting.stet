@@ -1,6 +1,8 @@
 // Catches a template that would misreport a group, such as "Ann, Bob like it" for a thousand
 // people, or "Ann and 0 others".
 
+import ./argument { Fillers }
+import ./filling { has_all_it_needs, index_for, is_shown }
 import ./language { Language }
 import ./number { zero }
 import ./parameter { Parameters, count_name, others_name }
@@ -94,14 +96,27 @@ fn can_omit(numbers: [Text], parts: [Part]) -> Bool {
   parts.all(part => match part {
     :text(_) => true
     :value(reference) => not numbers.has(reference.name)
-    :choice(choice) => choice.wordings.any(wording => {
-      not implies_one_of(numbers, choice, wording) and can_omit(numbers, wording.parts)
-    })
+    :choice(choice) => has_silent_wording(numbers, choice)
   })
+}
+
+fn has_silent_wording(numbers: [Text], choice: Choice) -> Bool {
+  claim result == any wording in choice.wordings {
+    not is_exact_about(numbers, choice, wording) and can_be_silent_on(numbers, wording.parts)
+  }
+
+  for wording in choice.wordings {
+    if implies_one_of(numbers, choice, wording) { continue }
+    if can_omit(numbers, wording.parts) { return true }
+  }
+
+  false
 }
 
 // Wording for =1 can say "one other" in words, but a form may stand for any number of people.
 fn implies_one_of(numbers: [Text], choice: Choice, wording: Wording) -> Bool {
+  claim result == is_exact_about(numbers, choice, wording)
+
   numbers.has(choice.name) and wording.labels.all(label => label is :exact(_))
 }
 
@@ -192,4 +207,106 @@ spec fn rules_out_zero(name: Str, choice: Choice, wording: Wording) -> Bool {
   choice.name == name
     and not wording.labels.has(:exact(zero))
     and any other in choice.wordings { other.labels.has(:exact(zero)) }
+}
+
+// A reader who's shown a group's names also learns how many people it has, and none is shown that
+// it has 0 others.
+pub spec fn misleads_nobody(parts: [Part], parameters: Parameters, fillers: Fillers) -> Bool {
+  every name, kind in parameters {
+    if kind is :group(_) {
+      (if is_shown(name, parts, fillers) {
+        is_told([count_name(name), others_name(name)], parts, fillers)
+      })
+        and if is_shown(others_name(name), parts, fillers) {
+          not is_nobody(others_name(name), fillers)
+        }
+    }
+  }
+}
+
+// The reader is shown one of the numbers, or gets a wording that's for its exact value and no form.
+spec fn is_told(numbers: [Text], parts: [Part], fillers: Fillers) -> Bool {
+  any part in parts {
+    match part {
+      :text(_) => false
+      :value(reference) => numbers.has(reference.name)
+      :choice(choice) => index_for(choice, fillers) is some(index)
+        and (is_told(numbers, choice.wordings[index].parts, fillers)
+          or (is_exact_about(numbers, choice, choice.wordings[index])
+            and fillers[choice.name].number is some(number)
+            and choice.wordings[index].labels.has(:exact(number))))
+    }
+  }
+}
+
+spec fn is_nobody(name: Str, fillers: Fillers) -> Bool {
+  fillers.get(name) is some(filler) and filler.number is some(number) and number.is_count(0)
+}
+
+pub proof fn accounting_misleads_nobody(
+  parts: [Part],
+  parameters: Parameters,
+  language: Language,
+  fillers: Fillers,
+) {
+  require accounts_for_groups(parts, parameters, language), has_all_it_needs(parts, fillers)
+
+  claim misleads_nobody(parts, parameters, fillers)
+
+  prove every name, kind in parameters {
+    if kind is :group(_) {
+      (if is_shown(name, parts, fillers) {
+        is_told([count_name(name), others_name(name)], parts, fillers)
+      })
+        and if is_shown(others_name(name), parts, fillers) {
+          not is_nobody(others_name(name), fillers)
+        }
+    }
+  } by {
+    nobody_vanishes(name, [count_name(name), others_name(name)], parts, fillers)
+    nobody_reads_zero(others_name(name), parts, fillers)
+  }
+}
+
+proof fn nobody_vanishes(group: Str, numbers: [Text], parts: [Part], fillers: Fillers) {
+  require has_all_it_needs(parts, fillers)
+
+  claim if not is_told(numbers, parts, fillers) {
+    can_be_silent_on(numbers, parts)
+      and if is_shown(group, parts, fillers) { can_vanish(group, numbers, parts) }
+  }
+
+  prove every part in parts {
+    if part is :choice(choice)
+        and index_for(choice, fillers) is some(index)
+        and not is_told(numbers, choice.wordings[index].parts, fillers) {
+      can_be_silent_on(numbers, choice.wordings[index].parts)
+        and if is_shown(group, choice.wordings[index].parts, fillers) {
+          can_vanish(group, numbers, choice.wordings[index].parts)
+        }
+    }
+  } by {
+    if part is :choice(choice) and index_for(choice, fillers) is some(index) {
+      nobody_vanishes(group, numbers, choice.wordings[index].parts, fillers)
+    }
+  }
+}
+
+proof fn nobody_reads_zero(name: Str, parts: [Part], fillers: Fillers) {
+  claim if is_nobody(name, fillers) and is_shown(name, parts, fillers) {
+    can_show_zero(name, parts)
+  }
+
+  prove every part in parts {
+    if part is :choice(choice)
+        and index_for(choice, fillers) is some(index)
+        and is_nobody(name, fillers)
+        and is_shown(name, choice.wordings[index].parts, fillers) {
+      can_show_zero(name, choice.wordings[index].parts)
+    }
+  } by {
+    if part is :choice(choice) and index_for(choice, fillers) is some(index) {
+      nobody_reads_zero(name, choice.wordings[index].parts, fillers)
+    }
+  }
 }

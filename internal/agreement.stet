@@ -1,7 +1,7 @@
 // Catches a template that has no choice where it needs one, such as "{n} photos" or "She wrote".
 
 import ./argument { Fillers }
-import ./filling { chosen, filled, has_all_it_needs }
+import ./filling { filled, has_all_it_needs, index_for, is_shown }
 import ./language { Language }
 import ./number { is_zero }
 import ./parameter { Parameters }
@@ -238,25 +238,10 @@ spec fn differ_only_in_form(name: Text, one: Fillers, another: Fillers) -> Bool 
   }
 }
 
-spec fn is_shown(name: Str, parts: [Part], fillers: Fillers) -> Bool {
-  any part in parts {
-    match part {
-      :text(_) => false
-      :value(reference) => reference.name == name
-      :choice(choice) => index_for(choice, fillers) is some(index)
-        and is_shown(name, choice.wordings[index].parts, fillers)
-    }
-  }
-}
-
 spec fn is_chosen_by(name: Str, parts: [Part], fillers: Fillers) -> Bool {
   any part in parts {
     part is :choice(choice)
       and index_for(choice, fillers) is some(index)
       and (choice.name == name or is_chosen_by(name, choice.wordings[index].parts, fillers))
   }
-}
-
-spec fn index_for(choice: Choice, fillers: Fillers) -> Int? {
-  chosen(choice, try fillers.get(choice.name))
 }

@@ -2,7 +2,10 @@
 
 import ./language { Language, neutral_form }
 import ./number { Number }
-import ./parameter { Kind, Parameters, count_name, others_name, is_groups_number }
+import ./parameter {
+  Kind, Parameters, count_name, others_name, is_groups_number, is_count_of, is_others_of,
+  have_whole_groups,
+}
 
 pub data Argument { name: Text, value: Value }
 
@@ -25,16 +28,24 @@ pub type Fillers = Map<Text, Filler>
 // shows up in any language. Arguments that the message doesn't take are ignored.
 pub fn present_all(arguments: [Argument], parameters: Parameters, language: Language) -> Fillers
     fails BadArgument {
+  proved require have_whole_groups(parameters)
+
   claim succeeds == are_valid(arguments, parameters)
   claim if succeeds { can_fill(result, parameters, language) }
   claim if succeeds {
     every name, kind in parameters {
-      value_named(name, arguments) is some(value) and presents(result[name], value, kind, language)
+      is_groups_number(name) or is_presented(name, kind, result, arguments, language)
     }
   }
 
   var fillers = Fillers()
   for name, kind in parameters {
+    invariant every done, its_kind in parameters {
+      _rest.has(done)
+        or is_groups_number(done)
+        or is_presented(done, its_kind, fillers, arguments, language)
+    }
+
     if is_groups_number(name) { continue }  // It's presented along with its group.
 
     argument = arguments.first_where(given => given.name == name)
@@ -56,7 +67,7 @@ pub fn present_all(arguments: [Argument], parameters: Parameters, language: Lang
 
 pub spec fn are_valid(arguments: [Argument], parameters: Parameters) -> Bool {
   every name, kind in parameters {
-    value_named(name, arguments) is some(value) and fits(value, kind)
+    is_groups_number(name) or (value_named(name, arguments) is some(value) and fits(value, kind))
   }
 }
 
@@ -66,6 +77,27 @@ pub spec fn can_fill(fillers: Fillers, parameters: Parameters, language: Languag
     fillers.get(name) is some(filler)
       and (kind == :text or (filler.form is some(form) and kind.forms(language).has(form)))
   }
+}
+
+// A group comes with its size, and with the number that its names fall short of that by.
+spec fn is_presented(
+  name: Text,
+  kind: Kind,
+  fillers: Fillers,
+  arguments: [Argument],
+  language: Language,
+) -> Bool {
+  value_named(name, arguments) is some(value)
+    and fits(value, kind)
+    and fillers.get(name) is some(filler)
+    and presents(filler, value, kind, language)
+    and if kind is :group(max_names) and value is :group(group) {
+      others = size_of(group) - names_shown(group, max_names).size
+      every key: Text {
+        (if is_count_of(name, key) { presents_count(fillers.get(key), size_of(group), language) })
+          and if is_others_of(name, key) { presents_count(fillers.get(key), others, language) }
+      }
+    }
 }
 
 spec fn value_named(name: Str, arguments: [Argument]) -> Value? {
@@ -107,10 +139,19 @@ spec fn presents_group(filler: Filler, group: Group, max_names: Int, language: L
   filler.text.bytes == language.joiners.joined(names, names.size == size_of(group))
     and filler.number is none
     and filler.form is some(form)
+    and language.gender_forms.has(form)
     and (form == neutral_form or is_known_to_be(form, group))
     and every gender in language.gender_forms {
       if is_known_to_be(gender, group) { form == gender }
     }
+}
+
+spec fn presents_count(found: Filler?, count: Int, language: Language) -> Bool {
+  found is some(filler)
+    and filler.number is some(displayed)
+    and displayed.is_count(count)
+    and filler.text == language.style.display(displayed)
+    and filler.form == language.plural_form(displayed)
 }
 
 spec fn size_of(group: Group) -> Int { group.size else group.people.size }
@@ -124,6 +165,8 @@ spec fn is_known_to_be(gender: Text, group: Group) -> Bool {
 }
 
 fn present(value: Value, kind: Kind, language: Language) -> Filler fails Reason {
+  proved require if kind is :group(max_names) { max_names >= 1 }
+
   claim succeeds == fits(value, kind)
   claim if succeeds { presents(result, value, kind, language) }
   claim if succeeds and kind != :text {
@@ -153,6 +196,8 @@ fn present_number(take displayed: Number, language: Language) -> Filler {
 }
 
 fn present_group(group: Group, max_names: Int, language: Language) -> Filler fails Reason {
+  proved require max_names >= 1
+
   first = group.people.first() else fail Reason.no_people
   if group.count() < group.people.size { fail Reason.size_too_small }
 
@@ -169,4 +214,8 @@ fn present_group(group: Group, max_names: Int, language: Language) -> Filler fai
 
 fn Group.count(self) -> Int { @size else @people.size }
 
-fn Group.named(self, max_names: Int) -> [Person] { @people.first_items(max_names) }
+fn Group.named(self, max_names: Int) -> [Person] {
+  proved require max_names >= 1
+
+  @people.first_items(max_names)
+}

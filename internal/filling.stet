@@ -37,6 +37,21 @@ pub spec fn chosen(choice: Choice, filler: Filler) -> Int? {
   choice.wordings.find_where(wording => wording.labels.has(:form(form)))
 }
 
+pub spec fn index_for(choice: Choice, fillers: Fillers) -> Int? {
+  chosen(choice, try fillers.get(choice.name))
+}
+
+pub spec fn is_shown(name: Str, parts: [Part], fillers: Fillers) -> Bool {
+  any part in parts {
+    match part {
+      :text(_) => false
+      :value(reference) => reference.name == name
+      :choice(choice) => index_for(choice, fillers) is some(index)
+        and is_shown(name, choice.wordings[index].parts, fillers)
+    }
+  }
+}
+
 pub fn fill(edit out: Text, parts: [Part], fillers: Fillers) {
   proved require has_all_it_needs(parts, fillers)
 

@@ -1,7 +1,7 @@
 // The values that a message takes.
 
 import ./language { Language }
-import ./number { Decimals }
+import ./number { Decimals, no_decimals }
 
 // A number's decimals belong to the message, so every place that shows it or chooses wording by it
 // sees the same digits. A group has the most names that the message shows.
@@ -11,12 +11,50 @@ pub type Kind = text | person | number(Decimals) | group(Int)
 // own here, so that they get every check that other numbers do.
 pub type Parameters = Map<Text, Kind>
 
-pub fn count_name(group: Str) -> Text { group + ".count" }
-pub fn others_name(group: Str) -> Text { group + ".others" }
+pub fn count_name(group: Str) -> Text {
+  claim is_count_of(group, result)
+
+  group + ".count"
+}
+
+pub fn others_name(group: Str) -> Text {
+  claim is_others_of(group, result)
+
+  group + ".others"
+}
+
+pub spec fn is_count_of(group: Str, name: Str) -> Bool {
+  name.bytes == group.bytes + ".count".bytes
+}
+
+pub spec fn is_others_of(group: Str, name: Str) -> Bool {
+  name.bytes == group.bytes + ".others".bytes
+}
+
+pub spec fn is_number_of(group: Str, name: Str) -> Bool {
+  is_count_of(group, name) or is_others_of(group, name)
+}
 
 // No name that a message lists has a dot in it.
 pub fn is_groups_number(name: Str) -> Bool { name.has('.') }
 pub fn is_count(name: Str) -> Bool { name.ends_with(".count") }
+
+// Each group shows a name and has both of its numbers, and nothing else has a dot in its name.
+pub spec fn have_whole_groups(parameters: Parameters) -> Bool {
+  every name, kind in parameters {
+    if is_groups_number(name) {
+      kind == :number(no_decimals) and any group, its_kind in parameters {
+        its_kind is :group(_) and is_number_of(group, name)
+      }
+    } else {
+      if kind is :group(max_names) {
+        max_names >= 1 and every key: Text {
+          if is_number_of(name, key) { parameters.has(key) }
+        }
+      }
+    }
+  }
+}
 
 // Returns the forms that a choice by this kind of value has to have wording for.
 pub fn Kind.forms(self, language: Language) -> [Text] {
