@@ -4,6 +4,7 @@ import (
 	"fmt"
 	"strings"
 	"testing"
+	"time"
 )
 
 func TestLargeCatalog(t *testing.T) {
@@ -33,6 +34,21 @@ func TestLargeTemplatesAndValues(t *testing.T) {
 	name := strings.Repeat("{é}", 1<<20)
 	values := Values{"who": Person(name, ""), "n": Decimal(strings.Repeat("999", 1<<20) + ".5")}
 	expectText(t, c, "added", "en", values, "en: "+name+" added 1"+strings.Repeat(",000", 1<<20)+" photos")
+}
+
+func TestChoiceWithManyExactNumbers(t *testing.T) {
+	var exacts strings.Builder
+	for n := range 20_000 {
+		fmt.Fprintf(&exacts, "=%d { pik} ", n)
+	}
+
+	// This takes a few hundredths of a second, or a minute if each wording looks at all of the others.
+	start := time.Now()
+	c := mustLoad(t, testSource(Translation{"added", "zv", "{who}{n: " + exacts.String() + "lone, part, other {{n}}}"}))
+	if took := time.Since(start); took > 10*time.Second {
+		t.Errorf("took %v", took)
+	}
+	expectText(t, c, "added", "zv", added("Ann", "", 19_999), "zv: Ann pik")
 }
 
 func TestHostileTemplatesSpoilOnlyThemselves(t *testing.T) {

@@ -160,10 +160,11 @@ fn examples_for(
   decimals: Decimals,
   language: Language,
 ) -> List<Text> {
-  var numbers = List<Text>(), except = exact_numbers(choice)
-  if is_count(choice.name) { except.push(zero) }
+  var numbers = List<Text>()
   for label in wording.labels {
     :form(form) = label else continue
+    var except = exact_numbers(choice)
+    if is_count(choice.name) { except.push(zero) }
     examples = language.examples_of(form, decimals, except)
     numbers.append(examples.map(number => "{number}"))
   }
