@@ -55,3 +55,4 @@ None.
 - A choice by a group's `count` needs all of its language's forms and may have `=0`, though no group is
   empty. Warnings take no notice of a wording that's only for a size of 0.
 - A translation into a language with no joiners is still warned that it never shows the original's names.
+- Each of a group's three mistakes is reported once for a template, at the first place that has it.
