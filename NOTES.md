@@ -4,7 +4,8 @@
 None.
 
 ## Rules that must always hold
-1. The wording agrees with the number that the reader sees, after rounding and with its decimals.
+1. The wording agrees with the number that the reader sees, after rounding and with its decimals. So
+   "99+" gets the form of 99, whatever the real number is, and no wording for an exact number.
 2. Someone whose gender isn't known gets the translator's neutral wording, and never a guess.
 3. A template that lacks a form its language needs is reported on loading, and is never sent.
 4. A reader always gets a whole message in one language: their own, or else the fallback language
@@ -22,6 +23,10 @@ None.
 11. Nobody is shown a group's `others` when it's 0.
 12. A catalog with no groups sends the same text and refuses the same translations as it did before
     there were groups.
+13. No reader is shown a number that's above its cap, and the cap gets a "+" just when the rounded number
+    is above it.
+14. A catalog with no caps sends the same text and reports the same problems as it did before there were
+    caps.
 
 ## Other rules
 - A wrong template in the fallback language fails the whole load, since there'd be nothing to fall back
@@ -29,7 +34,12 @@ None.
 - A half rounds away from zero, and a number that rounds to zero has no minus sign.
 - Tags, genders and names are compared exactly. So "pt-BR" doesn't find "pt", and "Female" is neutral.
 - The names of values, forms and genders are made of ASCII letters, digits, `_` and `-`.
-- A choice needs all of its language's forms, even one that the message's decimals rule out.
+- A choice needs all of its language's forms, even one that the message's decimals or cap rule out.
+- An `=` number that's above its cap is a mistake, like any other that can't be shown.
+- The examples in a problem keep to the number's cap, and may include "99+". Only a missing form that no
+  reader would get has examples that can't be shown.
+- A wording that "99+" gets stands for many numbers, so it's warned of hiding the number even if it's
+  used for nothing else.
 - The checks for a blank message, for a number with no choice and for people who vanish take each choice
   separately. So they may refuse a template for a mix of wordings that no reader gets, from two choices
   by the same value or group.
