@@ -11,7 +11,7 @@ import ./internal/argument { Argument, BadArgument, are_valid, present_all }
 import ./internal/checking { is_complete }
 import ./internal/filling { fill, filled, complete_templates_can_be_filled }
 import ./internal/language { Definition, Language, is_name, name_rule }
-import ./internal/number { no_decimals }
+import ./internal/number { whole_numbers }
 import ./internal/parameter {
   Kind, Parameters, count_name, others_name, is_number_of, have_whole_groups,
 }
@@ -282,7 +282,7 @@ fn load_parameters(message: Message) -> Parameters fails BadSource {
       refuse("The value \"{name}\" is listed twice.", message.name)
     }
 
-    if parameter.kind is :number(decimals) and decimals.min > decimals.max {
+    if parameter.kind is :number(precision) and precision.decimals.min > precision.decimals.max {
       refuse(
         "The value \"{name}\" has a minimum of decimals that's above its maximum.",
         message.name,
@@ -295,8 +295,8 @@ fn load_parameters(message: Message) -> Parameters fails BadSource {
         refuse("The group \"{name}\" has to show at least 1 name.", message.name)
       }
 
-      parameters[count_name(name)] = :number(no_decimals)
-      parameters[others_name(name)] = :number(no_decimals)
+      parameters[count_name(name)] = :number(whole_numbers)
+      parameters[others_name(name)] = :number(whole_numbers)
     }
   }
 
@@ -366,7 +366,9 @@ spec fn is_valid_message(message: Message, fallback: Language) -> Bool {
 spec fn are_valid_parameters(listed: [Parameter]) -> Bool {
   every at, parameter in listed {
     is_name(parameter.name)
-      and (if parameter.kind is :number(decimals) { decimals.min <= decimals.max })
+      and (if parameter.kind is :number(precision) {
+        precision.decimals.min <= precision.decimals.max
+      })
       and (if parameter.kind is :group(max_names) { max_names >= 1 })
       and every earlier in listed[..at] { earlier.name != parameter.name }
   }

@@ -1,5 +1,5 @@
 import ./internal/fixtures { english, zorvan, mimi, parameters, sample_arguments }
-import ./internal/number { Decimals }
+import ./internal/number { Decimals, Precision }
 
 const added_in_english =
   `{who: female {She} male {He} neutral {They}} added {n} ` + `{n: one {photo} other {photos}}`
@@ -138,6 +138,7 @@ test "bad messages are refused" {
     Parameter { name: "x", kind: :text },
     Parameter { name: "x", kind: :person },
   ])) == [`a/: The value "x" is listed twice.`]
-  expect refusal(taking([Parameter { name: "x", kind: :number(Decimals { min: 2, max: 1 }) }]))
-    == [`a/: The value "x" has a minimum of decimals that's above its maximum.`]
+  expect refusal(taking([
+    Parameter { name: "x", kind: :number(Precision { decimals: Decimals { min: 2, max: 1 } }) },
+  ])) == [`a/: The value "x" has a minimum of decimals that's above its maximum.`]
 }

@@ -211,9 +211,11 @@ func (l *lender) parameter(parameter Parameter) (c C.phrasebook_Parameter) {
 		*member[C.int64_t](&c.kind.anon0) = C.int64_t(parameter.MaxNames)
 		return c
 	}
-	*member[C.phrasebook_Decimals](&c.kind.anon0) = C.phrasebook_Decimals{
-		min: C.uint8_t(parameter.MinDecimals),
-		max: C.uint8_t(parameter.MaxDecimals),
+	*member[C.phrasebook_Precision](&c.kind.anon0) = C.phrasebook_Precision{
+		decimals: C.phrasebook_Decimals{
+			min: C.uint8_t(parameter.MinDecimals),
+			max: C.uint8_t(parameter.MaxDecimals),
+		},
 	}
 	return c
 }

@@ -122,10 +122,10 @@ spec fn presents(filler: Filler, value: Value, kind: Kind, language: Language) -
       and filler.number is none
       and filler.form
         == if language.gender_forms.has(person.gender) { person.gender } else { neutral_form }
-    :number(digits) => kind is :number(decimals)
+    :number(digits) => kind is :number(precision)
       and Number.parse(digits) is some(given)
       and filler.number is some(displayed)
-      and displayed == given.rounded(decimals)
+      and displayed == given.rounded(precision.decimals)
       and filler.text == language.style.display(displayed)
       and filler.form == language.plural_form(displayed)
     :group(group) =>
@@ -178,9 +178,9 @@ fn present(value: Value, kind: Kind, language: Language) -> Filler fails Reason 
     (:person(person), :person) => {
       Filler { text: person.name, form: language.gender_form(person.gender), number: none }
     }
-    (:number(digits), :number(decimals)) => {
+    (:number(digits), :number(precision)) => {
       given = Number.parse(digits) else fail Reason.not_a_number
-      present_number(given.rounded(decimals), language)
+      present_number(given.rounded(precision.decimals), language)
     }
     (:group(group), :group(max_names)) => present_group(group, max_names, language)
     else => fail Reason.wrong_kind

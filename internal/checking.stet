@@ -1,7 +1,7 @@
 // Finds the mistakes that keep a template from being used.
 
 import ./language { Language, neutral_form }
-import ./number { Decimals }
+import ./number { Decimals, Precision }
 import ./parameter { Kind, Parameters }
 import ./phrases { listed, quoted_list }
 import ./template { Part, Choice, Wording, Label, Mistake, is_space, point_into }
@@ -69,7 +69,7 @@ spec fn are_live(labels: [Label], kind: Kind, language: Language) -> Bool {
 spec fn can_be_chosen(label: Label, kind: Kind, language: Language) -> Bool {
   match label {
     :form(form) => kind.forms(language).has(form)
-    :exact(number) => kind is :number(decimals) and number.can_be_shown(decimals)
+    :exact(number) => kind is :number(precision) and number.can_be_shown(precision.decimals)
   }
 }
 
@@ -164,7 +164,7 @@ fn missing_forms(choice: Choice, kind: Kind, language: Language) -> List<Mistake
 
 // Says when a form is used, since its name may not tell a translator much.
 fn purpose(form: Str, kind: Kind, language: Language) -> Text {
-  :number(decimals) = kind else {
+  :number(precision) = kind else {
     if form != neutral_form { return "" }
     if kind is :group(_) {
       return ", for a group whose genders are mixed or aren't all known"
@@ -174,9 +174,9 @@ fn purpose(form: Str, kind: Kind, language: Language) -> Text {
   }
 
   // A choice needs even the forms that its own decimals rule out.
-  var numbers = language.examples_of(form, decimals)
+  var numbers = language.examples_of(form, precision)
   if numbers.is_empty() {
-    numbers = language.examples_of(form, Decimals { min: 0, max: 2 })
+    numbers = language.examples_of(form, Precision { decimals: Decimals { min: 0, max: 2 } })
   }
 
   examples = numbers.map(number => "{number}")
@@ -214,8 +214,8 @@ fn check_labels(choice: Choice, kind: Kind, language: Language) -> List<Mistake>
 fn why_never_chosen(label: Label, name: Str, kind: Kind, language: Language) -> Text? {
   claim (result is none) == can_be_chosen(label, kind, language)
 
-  if label is :exact(number) and kind is :number(decimals) {
-    displayed = number.rounded(decimals)
+  if label is :exact(number) and kind is :number(precision) {
+    displayed = number.rounded(precision.decimals)
     if displayed == number { return none }
     return "\"{name}\" is never shown as {number}, but as {displayed}. Write ={displayed}."
   }

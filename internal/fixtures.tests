@@ -3,7 +3,7 @@
 import ./argument { Argument, Person }
 import ./joiners { Joiners }
 import ./language { Definition, PluralRule }
-import ./number { Number, Decimals }
+import ./number { Number, Decimals, Precision }
 import ./parameter { Parameters }
 import ./style { NumberStyle }
 
@@ -78,8 +78,8 @@ pub const mimi = Definition {
 pub const parameters: Parameters = Map.of_pairs([
   ("who", :person),
   ("album", :text),
-  ("n", :number(Decimals { min: 0, max: 0 })),
-  ("km", :number(Decimals { min: 1, max: 2 })),
+  ("n", :number(Precision { decimals: Decimals { min: 0, max: 0 } })),
+  ("km", :number(Precision { decimals: Decimals { min: 1, max: 2 } })),
 ])
 
 pub fn sample_arguments(

@@ -2,7 +2,7 @@
 
 import ./condition { Condition }
 import ./joiners { Joiners }
-import ./number { Number, Decimals }
+import ./number { Number, Precision }
 import ./style { NumberStyle }
 
 // Every language has these two forms, which are used when no other applies.
@@ -159,14 +159,15 @@ spec fn Definition.form_of(self, displayed: Number) -> Text {
   if first is some(at) { rules[at].form } else { other_form }
 }
 
-// Returns a few numbers that take this plural form when they're displayed with these decimals. A
+// Returns a few numbers that take this plural form when they're displayed with this precision. A
 // form for rare numbers may have none.
 pub fn Language.examples_of(
   self,
   form: Str,
-  decimals: Decimals,
+  precision: Precision,
   except: [Number] = [],
 ) -> List<Number> {
+  decimals = precision.decimals
   var examples = List<Number>()
   for candidate in candidates {
     if examples.size == max_examples or candidate.fraction.size > decimals.max { break }

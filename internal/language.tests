@@ -27,7 +27,8 @@ test "a gender that the language doesn't have is neutral" {
 }
 
 fn examples(definition: Definition, form: Str, min: u8 = 0, max: u8 = 2) -> Text {
-  "{Language.new(definition).examples_of(form, Decimals { min, max })}"
+  precision = Precision { decimals: number.Decimals { min, max } }
+  "{Language.new(definition).examples_of(form, precision)}"
 }
 
 test "a form's examples start with whole numbers if it has any" {

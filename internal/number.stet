@@ -17,7 +17,10 @@ pub type Number {
 // How many decimals are shown. Zeros at the end are dropped, down to `min`.
 pub data Decimals { min: u8, max: u8 }
 
-pub const no_decimals = Decimals { min: 0, max: 0 }
+// How closely a message shows a number.
+pub data Precision { decimals: Decimals }
+
+pub const whole_numbers = Precision { decimals: Decimals { min: 0, max: 0 } }
 pub const zero = Number.of_count(0)
 
 // Reads digits with an optional minus sign and decimal point, as in "-12.50".

@@ -1,11 +1,11 @@
 // The values that a message takes.
 
 import ./language { Language }
-import ./number { Decimals, no_decimals }
+import ./number { Precision, whole_numbers }
 
-// A number's decimals belong to the message, so every place that shows it or chooses wording by it
-// sees the same digits. A group has the most names that the message shows.
-pub type Kind = text | person | number(Decimals) | group(Int)
+// A number's precision belongs to the message, so every place that shows it or chooses wording by
+// it sees the same digits. A group has the most names that the message shows.
+pub type Kind = text | person | number(Precision) | group(Int)
 
 // The values that a message's templates can use, by name. A group's two numbers are values of their
 // own here, so that they get every check that other numbers do.
@@ -43,7 +43,7 @@ pub fn is_count(name: Str) -> Bool { name.ends_with(".count") }
 pub spec fn have_whole_groups(parameters: Parameters) -> Bool {
   every name, kind in parameters {
     if is_groups_number(name) {
-      kind == :number(no_decimals) and any group, its_kind in parameters {
+      kind == :number(whole_numbers) and any group, its_kind in parameters {
         its_kind is :group(_) and is_number_of(group, name)
       }
     } else {

@@ -2,7 +2,7 @@
 // used.
 
 import ./language { Language }
-import ./number { Number, Decimals, no_decimals, zero }
+import ./number { Number, Precision, whole_numbers, zero }
 import ./parameter { Parameters, is_count }
 import ./phrases { listed }
 import ./template { Part, Choice, Wording, Mistake, has_place, point_into }
@@ -55,7 +55,7 @@ fn is_only_for_zero(wording: Wording, language: Language) -> Bool {
   wording.labels.all(label => match label {
     :exact(number) => number == zero
     :form(form) => form == language.plural_form(zero)
-      and language.examples_of(form, no_decimals, except: [zero]).is_empty()
+      and language.examples_of(form, whole_numbers, except: [zero]).is_empty()
   })
 }
 
@@ -75,8 +75,8 @@ fn check_values(
       warnings.push(Mistake { at: 0, explanation })
     }
 
-    if kind is :number(decimals) {
-      warnings.append(find_hidden_numbers(name, decimals, parts, language))
+    if kind is :number(precision) {
+      warnings.append(find_hidden_numbers(name, precision, parts, language))
     }
 
     if is_count(name) and not shows(name, parts) {
@@ -124,7 +124,7 @@ fn leaves_one_to_its_form(choice: Choice) -> Bool {
 // In English, "one" only means 1, so "a photo" will do. In other languages it may mean 21 too.
 fn find_hidden_numbers(
   name: Str,
-  decimals: Decimals,
+  precision: Precision,
   parts: [Part],
   language: Language,
 ) -> List<Mistake> {
@@ -138,11 +138,11 @@ fn find_hidden_numbers(
     is_shown_in_some = choice.name == name and shows_in_any(name, choice)
     for wording in choice.wordings {
       if shows(name, wording.parts) {
-        warnings.append(find_hidden_numbers(name, decimals, wording.parts, language))
+        warnings.append(find_hidden_numbers(name, precision, wording.parts, language))
       }
 
       if is_shown_in_some and can_hide(name, wording.parts) {
-        numbers = examples_for(wording, choice, decimals, language)
+        numbers = examples_for(wording, choice, precision, language)
         explanation = "This wording is used for {listed(numbers)}, but doesn't show the number. "
           + "To show it, write \{{name}}."
         if numbers.size > 1 { warnings.push(Mistake { at: wording.at, explanation }) }
@@ -157,7 +157,7 @@ fn find_hidden_numbers(
 fn examples_for(
   wording: Wording,
   choice: Choice,
-  decimals: Decimals,
+  precision: Precision,
   language: Language,
 ) -> List<Text> {
   var numbers = List<Text>()
@@ -165,7 +165,7 @@ fn examples_for(
     :form(form) = label else continue
     var except = exact_numbers(choice)
     if is_count(choice.name) { except.push(zero) }
-    examples = language.examples_of(form, decimals, except)
+    examples = language.examples_of(form, precision, except)
     numbers.append(examples.map(number => "{number}"))
   }
 

@@ -3,7 +3,7 @@
 
 import /phrasebook { Catalog, Source, Message, Parameter, Translation }
 import /internal/fixtures { english, zorvan, mimi, sample_arguments }
-import /internal/number { Decimals }
+import /internal/number { Decimals, Precision }
 
 // The catalog has no language "xx", and no message "gone".
 type Tag = en | zv | mm | xx
@@ -107,7 +107,10 @@ fn message(name: Name, fallback: Tag) -> Message {
     name: name.name,
     parameters: [
       Parameter { name: "who", kind: :person },
-      Parameter { name: "n", kind: :number(Decimals { min: name.places, max: name.places }) },
+      Parameter {
+        name: "n",
+        kind: :number(Precision { decimals: Decimals { min: name.places, max: name.places } }),
+      },
     ],
     template: written(name.name, fallback, original_draft(name)),
   }

@@ -4,7 +4,7 @@ import /phrasebook { Catalog, Source, Message, Parameter, Translation }
 import /internal/argument { Argument, Person }
 import /internal/fixtures { english, french, russian, mimi }
 import /internal/language { Definition }
-import /internal/number { Decimals }
+import /internal/number { Decimals, Precision }
 
 const japanese = Definition { ..mimi, tag: "ja" }
 
@@ -12,7 +12,7 @@ fn load(original: Str, language: Definition, translation: Str) -> Catalog {
   parameters = [
     Parameter { name: "who", kind: :person },
     Parameter { name: "owner", kind: :person },
-    Parameter { name: "n", kind: :number(Decimals { min: 0, max: 0 }) },
+    Parameter { name: "n", kind: :number(Precision { decimals: Decimals { min: 0, max: 0 } }) },
   ]
 
   Catalog.load(Source {

@@ -3,7 +3,7 @@
 import /phrasebook { Catalog, Source, Message, Parameter, Translation }
 import /internal/fixtures { english, zorvan, mimi, sample_arguments }
 import /internal/language { Definition, PluralRule }
-import /internal/number { Decimals }
+import /internal/number { Decimals, Precision }
 
 fn load(
   fallback: Definition,
@@ -13,7 +13,7 @@ fn load(
 ) -> Catalog {
   parameters = [
     Parameter { name: "who", kind: :person },
-    Parameter { name: "n", kind: :number(decimals) },
+    Parameter { name: "n", kind: :number(Precision { decimals }) },
   ]
 
   Catalog.load(Source {
