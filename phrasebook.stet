@@ -289,6 +289,10 @@ fn load_parameters(message: Message) -> Parameters fails BadSource {
       )
     }
 
+    if parameter.kind is :number(precision) and precision.cap != 0 and precision.cap < 2 {
+      refuse("The value \"{name}\" needs a cap of at least 2, or 0 for no cap.", message.name)
+    }
+
     parameters[name] = parameter.kind
     if parameter.kind is :group(max_names) {
       if max_names < 1 {
@@ -368,6 +372,7 @@ spec fn are_valid_parameters(listed: [Parameter]) -> Bool {
     is_name(parameter.name)
       and (if parameter.kind is :number(precision) {
         precision.decimals.min <= precision.decimals.max
+          and (precision.cap == 0 or precision.cap >= 2)
       })
       and (if parameter.kind is :group(max_names) { max_names >= 1 })
       and every earlier in listed[..at] { earlier.name != parameter.name }

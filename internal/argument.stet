@@ -20,7 +20,8 @@ pub data Group { people: List<Person>, size: Int? }
 pub data BadArgument { name: Text, reason: Reason }
 pub type Reason = missing | wrong_kind | not_a_number | no_people | size_too_small
 
-// All that a template can learn of a value: the text to show, and what to choose wording by.
+// All that a template can learn of a value: the text to show, and what to choose wording by. "99+"
+// has no `number`, since it isn't exactly anything.
 pub data Filler { text: Text, form: Text?, number: Number? }
 pub type Fillers = Map<Text, Filler>
 
@@ -113,8 +114,7 @@ spec fn fits(value: Value, kind: Kind) -> Bool {
   }
 }
 
-// Names are untouched, a gender is never guessed, and a number's text and form both come from the
-// same rounded number.
+// Names are untouched, and a gender is never guessed.
 spec fn presents(filler: Filler, value: Value, kind: Kind, language: Language) -> Bool {
   match value {
     :text(text) => filler.text == text
@@ -124,12 +124,22 @@ spec fn presents(filler: Filler, value: Value, kind: Kind, language: Language) -
         == if language.gender_forms.has(person.gender) { person.gender } else { neutral_form }
     :number(digits) => kind is :number(precision)
       and Number.parse(digits) is some(given)
-      and filler.number is some(displayed)
-      and displayed == given.rounded(precision.decimals)
-      and filler.text == language.style.display(displayed)
-      and filler.form == language.plural_form(displayed)
+      and presents_number(filler, given.rounded(precision.decimals), precision.cap, language)
     :group(group) =>
       kind is :group(max_names) and presents_group(filler, group, max_names, language)
+  }
+}
+
+// The text and the form both come from the same number: the rounded one, or the cap if that's less.
+spec fn presents_number(filler: Filler, rounded: Number, cap: Int, language: Language) -> Bool {
+  if cap > 0 and rounded.exceeds(cap) {
+    filler.text.bytes == language.style.display(Number.of_count(cap)).bytes + "+".bytes
+      and filler.form == language.plural_form(Number.of_count(cap))
+      and filler.number is none
+  } else {
+    filler.text == language.style.display(rounded)
+      and filler.form == language.plural_form(rounded)
+      and filler.number == rounded
   }
 }
 
@@ -180,7 +190,9 @@ fn present(value: Value, kind: Kind, language: Language) -> Filler fails Reason 
     }
     (:number(digits), :number(precision)) => {
       given = Number.parse(digits) else fail Reason.not_a_number
-      present_number(given.rounded(precision.decimals), language)
+      rounded = given.rounded(precision.decimals)
+      if rounded.is_above_cap(precision.cap) { return present_cap(precision.cap, language) }
+      present_number(rounded, language)
     }
     (:group(group), :group(max_names)) => present_group(group, max_names, language)
     else => fail Reason.wrong_kind
@@ -192,6 +204,17 @@ fn present_number(take displayed: Number, language: Language) -> Filler {
     text: language.style.display(displayed),
     form: language.plural_form(displayed),
     number: displayed,
+  }
+}
+
+fn present_cap(cap: Int, language: Language) -> Filler {
+  proved require cap > 0
+
+  displayed = Number.of_count(cap)
+  Filler {
+    text: language.style.display(displayed) + "+",
+    form: language.plural_form(displayed),
+    number: none,
   }
 }
 

@@ -2,7 +2,7 @@
 // Unicode's CLDR, so that a real language's rules can be copied from there.
 
 import scan
-import ./number { Number, Digit, value_of, without_trailing_zeros }
+import ./number { Number, Digit, value_of, to_int, without_trailing_zeros }
 
 // It holds if all the relations in one of the alternatives do.
 pub type Condition { alternatives: List<List<Relation>> }
@@ -100,15 +100,6 @@ fn remainder(digits: [Digit], modulus: Modulus) -> Int {
   for digit in digits { left = Int((i128(left) * 10 + digit) % modulus) }
 
   left
-}
-
-fn to_int(digits: [Digit]) -> Int? {
-  claim if result is some(n) { n == value_of(digits) } else { value_of(digits) > Int.max_value() }
-
-  var value: Int? = 0
-  for digit in digits { value = value?.checked_mul(10)?.checked_add(digit) }
-
-  value
 }
 
 const letters = ascii_set_where(c => c is 'a'..='z')

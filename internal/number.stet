@@ -17,8 +17,9 @@ pub type Number {
 // How many decimals are shown. Zeros at the end are dropped, down to `min`.
 pub data Decimals { min: u8, max: u8 }
 
-// How closely a message shows a number.
-pub data Precision { decimals: Decimals }
+// How closely a message shows a number. One that's above `cap` is shown as the cap and a "+",
+// unless the cap is 0.
+pub data Precision { decimals: Decimals, cap: Int = 0 }
 
 pub const whole_numbers = Precision { decimals: Decimals { min: 0, max: 0 } }
 pub const zero = Number.of_count(0)
@@ -93,6 +94,20 @@ pub spec fn Number.can_be_shown(self, decimals: Decimals) -> Bool {
     and every at in Int(decimals.max)..@fraction.size { @fraction[at] == 0 }
 }
 
+pub fn Number.is_above_cap(self, cap: Int) -> Bool {
+  claim result == (cap > 0 and @exceeds(cap))
+
+  if cap <= 0 or @is_negative { return false }
+
+  whole = to_int(@whole) else return true  // It's too large for any cap.
+  whole > cap or (whole == cap and @fraction.any(digit => digit != 0))
+}
+
+// With two decimals, this compares whole hundredths.
+pub spec fn Number.exceeds(self, limit: Int) -> Bool {
+  (if @is_negative { -1 } else { 1 }) * @units(@fraction.size) > limit * 10.power(@fraction.size)
+}
+
 // The number without its sign, in whole hundredths if `places` is 2. Later decimals are dropped.
 pub spec fn Number.units(self, places: Int) -> Int { units_of(value_of(@whole), @fraction, places) }
 
@@ -158,6 +173,15 @@ pub fn without_trailing_zeros(digits: [Digit]) -> [Digit] {
 
   last = digits.find_last_where(digit => digit != 0) else return []
   digits[..last + 1]
+}
+
+pub fn to_int(digits: [Digit]) -> Int? {
+  claim if result is some(n) { n == value_of(digits) } else { value_of(digits) > Int.max_value() }
+
+  var value: Int? = 0
+  for digit in digits { value = value?.checked_mul(10)?.checked_add(digit) }
+
+  value
 }
 
 fn parse_digits(text: Str) -> List<Digit>? {

@@ -1,0 +1,122 @@
+// Messages that show a big number as "99+".
+
+import /phrasebook { Catalog, Source, Message, Parameter, Translation }
+import /internal/argument { Argument, BadArgument }
+import /internal/fixtures { english, russian }
+import /internal/language { Definition }
+import /internal/number { Decimals, Precision }
+import /internal/style { NumberStyle }
+
+const german = Definition {
+  ..english,
+  tag: "de",
+  style: NumberStyle { ..english.style, decimal_separator: ",", group_separator: "." },
+}
+
+const photos = `{n} new {n: one {photo} other {photos}}`
+const forms_in_russian = `{n} {n: one {one} few {few} many {many} other {other}}`
+
+fn capped(name: Str, cap: Int, places: u8 = 0) -> Parameter {
+  decimals = Decimals { min: places, max: places }
+  Parameter { name, kind: :number(Precision { decimals, cap }) }
+}
+
+fn source(parameters: [Parameter], original: Str) -> Source {
+  Source {
+    fallback: "en",
+    languages: [english, german, russian],
+    messages: [Message { name: "m", parameters, template: copy original.bytes }],
+    translations: [],
+  }
+}
+
+fn load(cap: Int, original: Str = photos, places: u8 = 0) -> Catalog {
+  Catalog.load(source([capped("n", cap, places)], original))
+}
+
+fn translated(cap: Int, language: Str, template: Str, places: u8 = 0) -> Catalog {
+  translations = [Translation { message: "m", language, template: copy template.bytes }]
+  Catalog.load(Source { ..source([capped("n", cap, places)], photos), translations })
+}
+
+fn refusal(cap: Int, original: Str = photos) -> List<Text> {
+  _ = load(cap, original) catch e {
+    return e.problems.map(problem => "{problem.message}: {problem.explanation}")
+  }
+
+  []
+}
+
+fn Catalog.sent(self, n: Str, tag: Str = "en") -> Text {
+  @format("m", tag, [Argument { name: "n", value: :number(n) }]).text
+}
+
+test "a number above its cap is shown as the cap and a plus" {
+  catalog = load(99)
+  expect catalog.problems().is_empty()
+  expect catalog.sent("0") == "0 new photos"
+  expect catalog.sent("1") == "1 new photo"
+  expect catalog.sent("99") == "99 new photos"
+  expect catalog.sent(each("100", "1482", "7" + "0".repeat(40))) == "99+ new photos"
+}
+
+test "a number is rounded before it's capped, and a negative or bad one is as before" {
+  catalog = load(99)
+  expect catalog.sent("99.4") == "99 new photos"
+  expect catalog.sent("99.5") == "99+ new photos"
+  expect catalog.sent("-1500") == "-1,500 new photos"
+  expect catalog.sent("150x") fails :bad_argument(BadArgument { name: "n", reason: :not_a_number })
+}
+
+test "a cap has no decimals" {
+  catalog = Catalog.load(source([capped("d", 50, places: 1)], `{d} km to go`))
+  for (d, expected) in [("49.96", "50.0"), ("50.04", "50.0"), ("50.05", "50+"), ("812.3", "50+")] {
+    sent = catalog.format("m", "en", [Argument { name: "d", value: :number(d) }])
+    expect sent.text == "{expected} km to go"
+  }
+}
+
+test "a cap is grouped in the language that's sent" {
+  catalog = translated(9999, "de", `{n} {n: one {neues Foto} other {neue Fotos}}`)
+  expect catalog.sent("9999", "de") == "9.999 neue Fotos"
+  expect catalog.sent("25000", "de") == "9.999+ neue Fotos"
+  expect catalog.sent("25000", "xx") == "9,999+ new photos"
+}
+
+test "a cap applies wherever its own number is shown, and to nothing else" {
+  parameters = [capped("a", 9), capped("b", 0), Parameter { name: "album", kind: :text }]
+  catalog = Catalog.load(source(parameters, `{a} of {b} in {album} ({a} unseen)`))
+  arguments = [
+    Argument { name: "a", value: :number("12") },
+    Argument { name: "b", value: :number("1500") },
+    Argument { name: "album", value: :text("2027") },
+  ]
+
+  expect catalog.format("m", "en", arguments).text == "9+ of 1,500 in 2027 (9+ unseen)"
+}
+
+test "a cap is at least 2, or 0 for none" {
+  expect load(2).sent("3") == "2+ new photos"
+  expect load(0).sent("1482") == "1,482 new photos"
+  expect refusal(each(1, -5)) == [`m: The value "n" needs a cap of at least 2, or 0 for no cap.`]
+}
+
+test "the largest cap is compared exactly" {
+  catalog = load(Int.max_value(), `{n}`, places: 1)
+  expect catalog.sent("9223372036854775807") == "9,223,372,036,854,775,807.0"
+  expect catalog.sent(each("9223372036854775807.1", "9223372036854775808"))
+    == "9,223,372,036,854,775,807+"
+}
+
+test "the wording agrees with the cap, and not with the number behind it" {
+  n = each("101", "102", "105", "101.5")
+  places = each(u8(0), u8(1))
+  expect translated(99, "ru", forms_in_russian, places).sent(n, "ru") == "99+ many"
+  expect translated(21, "ru", forms_in_russian, places).sent(n, "ru") == "21+ one"
+}
+
+test "wording for exactly the cap isn't used above it" {
+  catalog = load(12, `{n: =12 {a dozen eggs} one {an egg} other {{n} eggs}}`)
+  expect catalog.sent("12") == "a dozen eggs"
+  expect catalog.sent("13") == "12+ eggs"
+}
