@@ -42,8 +42,8 @@ func (c *Catalog) Format(message, language string, values Values) (Formatted, er
 	return formatted, nil
 }
 
-// flaws lists what can't be passed to the library, which would stop without saying where it was.
-// Templates are passed as bytes, and the library checks those itself.
+// flaws lists what can't be passed to the library, which has no place for it or would stop without
+// saying where it was. Templates are passed as bytes, and the library checks those itself.
 func (s Source) flaws() (problems []Problem) {
 	checkUTF8 := func(problem Problem, texts ...string) {
 		for _, text := range texts {
@@ -72,6 +72,9 @@ func (s Source) flaws() (problems []Problem) {
 			checkUTF8(owner, p.Name)
 			if _, known := kindTags[p.Kind]; !known {
 				explanation := fmt.Sprintf(`The value %q needs the kind "text", "person", "number" or "group".`, p.Name)
+				problems = append(problems, Problem{Message: message.Name, Explanation: explanation})
+			} else if p.Cap != 0 && p.Kind != NumberKind {
+				explanation := fmt.Sprintf("The value %q isn't a number, so it can't have a cap.", p.Name)
 				problems = append(problems, Problem{Message: message.Name, Explanation: explanation})
 			}
 		}

@@ -37,7 +37,7 @@ func testSource(translations ...Translation) Source {
 			Template:   "{far} {far: one {mile} other {miles}}",
 		}, {
 			Name:       "rated",
-			Parameters: []Parameter{{"album", TextKind, 0, 0, 0}, {"stars", NumberKind, 1, 1, 0}},
+			Parameters: []Parameter{{"album", TextKind, 0, 0, 0, 0}, {"stars", NumberKind, 1, 1, 0, 0}},
 			Template:   "{album}: {stars} {stars: one {star} other {stars}}",
 		}},
 		Translations: translations,
@@ -113,7 +113,7 @@ func withMarks(decimal, group, minus string) Source {
 	return Source{
 		Fallback:  "zv",
 		Languages: []Language{language},
-		Messages:  []Message{{"number", []Parameter{{"n", NumberKind, 0, 1, 0}}, "{n}"}},
+		Messages:  []Message{{"number", []Parameter{{"n", NumberKind, 0, 1, 0, 0}}, "{n}"}},
 	}
 }
 

@@ -216,6 +216,7 @@ func (l *lender) parameter(parameter Parameter) (c C.phrasebook_Parameter) {
 			min: C.uint8_t(parameter.MinDecimals),
 			max: C.uint8_t(parameter.MaxDecimals),
 		},
+		cap: C.int64_t(parameter.Cap),
 	}
 	return c
 }

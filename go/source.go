@@ -58,6 +58,9 @@ type Parameter struct {
 	MinDecimals, MaxDecimals uint8
 	// MaxNames is the most names of a group that are shown. It has to be at least 1.
 	MaxNames int
+	// A number that's above its Cap after rounding is shown as the cap and a "+", as in "99+". A cap
+	// has to be at least 2, or 0 for none. Only a number can have one.
+	Cap int64
 }
 
 // Kind says what sort of value a Parameter is.
