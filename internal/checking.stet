@@ -69,7 +69,9 @@ spec fn are_live(labels: [Label], kind: Kind, language: Language) -> Bool {
 spec fn can_be_chosen(label: Label, kind: Kind, language: Language) -> Bool {
   match label {
     :form(form) => kind.forms(language).has(form)
-    :exact(number) => kind is :number(precision) and number.can_be_shown(precision.decimals)
+    :exact(number) => kind is :number(precision)
+      and number.can_be_shown(precision.decimals)
+      and not (precision.cap > 0 and number.exceeds(precision.cap))
   }
 }
 
@@ -216,6 +218,10 @@ fn why_never_chosen(label: Label, name: Str, kind: Kind, language: Language) -> 
 
   if label is :exact(number) and kind is :number(precision) {
     displayed = number.rounded(precision.decimals)
+    if displayed.is_above_cap(precision.cap) {
+      return "\"{name}\" is never shown as {number}, but as {precision.cap}+. Remove ={number}."
+    }
+
     if displayed == number { return none }
     return "\"{name}\" is never shown as {number}, but as {displayed}. Write ={displayed}."
   }

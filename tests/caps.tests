@@ -120,3 +120,28 @@ test "wording for exactly the cap isn't used above it" {
   expect catalog.sent("12") == "a dozen eggs"
   expect catalog.sent("13") == "12+ eggs"
 }
+
+fn Catalog.explanations(self) -> List<Text> { @problems().map(problem => problem.explanation) }
+
+test "an exact number above the cap is a mistake, since it's never shown" {
+  hundred = `{n: =100 {a hundred} one, other {{n}}}`
+  explanation = `"n" is never shown as 100, but as 99+. Remove =100.`
+  expect refusal(99, hundred) == ["m: {explanation}"]
+  expect load(each(0, 100), hundred).sent("100") == "a hundred"
+  expect load(99, hundred.replace("=", "=-")).sent("-100") == "a hundred"
+
+  catalog = translated(99, "de", hundred)
+  expect catalog.explanations() == [explanation]
+  expect catalog.sent("100", "de") == "99+ new photos"
+}
+
+test "a translator is only told to write an exact number that the cap allows" {
+  for (exact, explanation) in [
+    ("50.04", `"n" is never shown as 50.04, but as 50.0. Write =50.0.`),
+    ("50.1", `"n" is never shown as 50.1, but as 50+. Remove =50.1.`),
+    ("60", `"n" is never shown as 60, but as 50+. Remove =60.`),
+  ] {
+    template = "\{n: ={exact}, one, other \{\{n}}}"
+    expect translated(50, "de", template, places: 1).explanations() == [explanation]
+  }
+}
