@@ -175,13 +175,12 @@ fn purpose(form: Str, kind: Kind, language: Language) -> Text {
     return ", for someone whose gender isn't known"
   }
 
-  // A choice needs even the forms that its own decimals rule out.
-  var numbers = language.examples_of(form, precision)
-  if numbers.is_empty() {
-    numbers = language.examples_of(form, Precision { decimals: Decimals { min: 0, max: 2 } })
+  // A choice needs even the forms that its own decimals or cap rule out.
+  var examples = language.examples_of(form, precision)
+  if examples.is_empty() {
+    examples = language.examples_of(form, Precision { decimals: Decimals { min: 0, max: 2 } })
   }
 
-  examples = numbers.map(number => "{number}")
   if examples.is_empty() { "" } else { ", for numbers such as {listed(examples)}" }
 }
 

@@ -159,18 +159,19 @@ spec fn Definition.form_of(self, displayed: Number) -> Text {
   if first is some(at) { rules[at].form } else { other_form }
 }
 
-// Returns a few numbers that take this plural form when they're displayed with this precision. A
-// form for rare numbers may have none.
+// Returns a few numbers that take this plural form when they're displayed with this precision, and
+// then the cap with its "+" if that does too. A form for rare numbers may have none.
 pub fn Language.examples_of(
   self,
   form: Str,
   precision: Precision,
   except: [Number] = [],
-) -> List<Number> {
-  decimals = precision.decimals
+) -> List<Text> {
+  (decimals, cap) = (precision.decimals, precision.cap)
   var examples = List<Number>()
   for candidate in candidates {
     if examples.size == max_examples or candidate.fraction.size > decimals.max { break }
+    if candidate.is_above_cap(cap) { continue }
 
     // Rounding adds the zeros. It also makes a copy, which would slow down loading if all had one.
     if candidate.fraction.size < decimals.min {
@@ -181,7 +182,12 @@ pub fn Language.examples_of(
     }
   }
 
-  examples
+  written = examples.map(number => "{number}")
+  if cap > 0 and @plural_form(Number.of_count(cap)) == form {
+    written + ["{cap}+"]
+  } else {
+    written
+  }
 }
 
 // Values, forms and genders have names that a template can spell.

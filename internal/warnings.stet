@@ -145,7 +145,8 @@ fn find_hidden_numbers(
         numbers = examples_for(wording, choice, precision, language)
         explanation = "This wording is used for {listed(numbers)}, but doesn't show the number. "
           + "To show it, write \{{name}}."
-        if numbers.size > 1 { warnings.push(Mistake { at: wording.at, explanation }) }
+        is_for_several = numbers.size > 1 or numbers.any(number => number.ends_with("+"))
+        if is_for_several { warnings.push(Mistake { at: wording.at, explanation }) }
       }
     }
   }
@@ -165,8 +166,7 @@ fn examples_for(
     :form(form) = label else continue
     var except = exact_numbers(choice)
     if is_count(choice.name) { except.push(zero) }
-    examples = language.examples_of(form, precision, except)
-    numbers.append(examples.map(number => "{number}"))
+    numbers.append(language.examples_of(form, precision, except))
   }
 
   numbers

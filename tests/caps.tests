@@ -3,7 +3,7 @@
 import /phrasebook { Catalog, Source, Message, Parameter, Translation }
 import /internal/argument { Argument, BadArgument }
 import /internal/fixtures { english, russian }
-import /internal/language { Definition }
+import /internal/language { Definition, PluralRule }
 import /internal/number { Decimals, Precision }
 import /internal/style { NumberStyle }
 
@@ -144,4 +144,40 @@ test "a translator is only told to write an exact number that the cap allows" {
     template = "\{n: ={exact}, one, other \{\{n}}}"
     expect translated(50, "de", template, places: 1).explanations() == [explanation]
   }
+}
+
+test "a missing form's examples are numbers that a reader can be shown, if it has any" {
+  for (form, cap, places, examples) in [
+    ("few", 9, 0, "2, 3 and 4"),
+    ("one", 21, 0, "1, 21 and 21+"),
+    ("many", 99, 1, "99+"),
+    ("few", 0, 0, "2, 3, 4 and 22"),
+    ("other", 9, 0, "0.1, 0.2, 0.3 and 0.4"),
+  ] {
+    template = forms_in_russian.replace("{form} \{{form}}", "")
+    expect translated(cap, "ru", template, u8(places)).explanations() == [
+      "The choice by \"n\" has no wording for \"{form}\". "
+        + "Add {form} \{…}, for numbers such as {examples}.",
+    ]
+  }
+}
+
+fn hides(numbers: Str) -> Text {
+  "This wording is used for {numbers}, but doesn't show the number. To show it, write \{n}."
+}
+
+test "no warning rests on a number that's above the cap" {
+  template = `{n: one {a photo} few, many, other {{n} photos}}`
+  expect translated(20, "ru", template).problems().is_empty()
+  expect translated(25, "ru", template).explanations() == [hides("1 and 21")]
+}
+
+test "a wording that hides the number is pointed out if the numbers above the cap get it" {
+  // Without a cap, no number with a decimal would get "one".
+  template = `{n: one {a photo} few, many, other {{n} photos}}`
+  expect translated(21, "ru", template, places: 1).explanations() == [hides("21+")]
+
+  dual = Definition { ..english, plural_rules: [PluralRule { form: "two", condition: "n = 2" }] }
+  pair = source([capped("n", 2)], `{n: two {a pair of socks} other {{n} socks}}`)
+  expect Catalog.load(Source { ..pair, languages: [dual] }).explanations() == [hides("2 and 2+")]
 }
