@@ -3,6 +3,7 @@
 
 import /phrasebook { Catalog, Source, Message, Parameter, Translation }
 import /internal/fixtures { english, zorvan, parameters, sample_arguments }
+import /internal/number { Precision }
 
 type Plural = part | lone | few | other
 type Gender = female | male | elder | neutral
@@ -12,7 +13,7 @@ type Piece = literal(Text) | name | by_distance(DistanceChoice) | by_gender(Gend
 
 type DistanceChoice { lacks: Plural?, has_zero: Bool, inner: List<Piece> }
 type GenderChoice { lacks: Gender?, inner: List<Piece> }
-type Case { name: Text, gender: Gender?, meters: Int }
+type Case { name: Text, gender: Gender?, meters: Int, cap: Int }
 
 fn written(pieces: [Piece]) -> Text {
   each_piece = pieces.map(piece => match piece {
@@ -52,20 +53,30 @@ fn completed(pieces: [Piece]) -> List<Piece> {
   })
 }
 
-fn expected(pieces: [Piece], case: Case) -> Text {
-  // Kilometers are shown with one or two decimals.
-  hundredths = (case.meters.abs() + 5) / 10
+// Returns the distance as it's shown, and its form. Kilometers have one or two decimals.
+fn shown(case: Case) -> (Text, Text) {
+  (hundredths, cap) = ((case.meters.abs() + 5) / 10, case.cap)
+  if cap != 0 and case.meters > 0 and hundredths > cap * 100 {
+    is_lone = cap % 10 == 1 and cap % 100 != 11
+    form = if is_lone { "lone" } else if cap % 10 is 1..=4 { "few" } else { "other" }
+    return ("{grouped(cap)}+", form)
+  }
+
   (whole, fraction) = (hundredths / 100, hundredths % 100)
   decimals = if fraction % 10 == 0 { "{fraction / 10}" } else { fraction.zero_pad(2) }
   sign = if case.meters < 0 and hundredths > 0 { "−" } else { "" }
   form = if fraction != 0 { "part" } else if whole % 10 is 1..=4 { "few" } else { "other" }
+  ("{sign}{grouped(whole)},{decimals}", form)
+}
 
+fn expected(pieces: [Piece], case: Case) -> Text {
+  (distance, form) = shown(case)
   each_piece = pieces.map(piece => match piece {
     :literal(text) => text
     :name => case.name
     :by_distance(choice) => {
-      label = if choice.has_zero and hundredths == 0 { "=0.0" } else { form }
-      "{sign}{grouped(whole)},{decimals} {label}{expected(choice.inner, case)}"
+      label = if choice.has_zero and distance == "0,0" { "=0.0" } else { form }
+      "{distance} {label}{expected(choice.inner, case)}"
     }
     :by_gender(choice) => "{case.gender?.name else "neutral"}{expected(choice.inner, case)}"
   })
@@ -101,7 +112,18 @@ test "a translation is sent as the model says, or falls back if it lacks a form"
   km =
     "{if meters < 0 { "-" } else { "" }}{meters.abs() / 1000}.{(meters.abs() % 1000).zero_pad(3)}"
 
-  values = parameters.map((value, kind) => Parameter { name: value, kind })
+  // So is capping, near the cap.
+  nearest = (meters.abs() + 500) / 1000
+  cap = each(0, max(2, nearest), max(2, nearest / 3))
+  values = parameters.map((value, kind) => Parameter {
+    name: value,
+    kind: if value == "km" and kind is :number(precision) {
+      :number(Precision { ..precision, cap })
+    } else {
+      kind
+    },
+  })
+
   template = ">{written(pieces)}"
   catalog = Catalog.load(Source {
     fallback: "en",
@@ -117,6 +139,6 @@ test "a translation is sent as the model says, or falls back if it lacks a form"
     expect sent.language == "en" and sent.text == "fallback"
   } else {
     expect sent.language == "zv"
-    expect sent.text == ">{expected(pieces, Case { name, gender, meters })}"
+    expect sent.text == ">{expected(pieces, Case { name, gender, meters, cap })}"
   }
 }

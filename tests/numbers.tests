@@ -10,10 +10,11 @@ fn load(
   decimals: Decimals,
   template: Str,
   in_zorvan: [Text] = [],
+  cap: Int = 0,
 ) -> Catalog {
   parameters = [
     Parameter { name: "who", kind: :person },
-    Parameter { name: "n", kind: :number(Precision { decimals }) },
+    Parameter { name: "n", kind: :number(Precision { decimals, cap }) },
   ]
 
   Catalog.load(Source {
@@ -85,8 +86,8 @@ const conditions: List<Text> = [
 ]
 
 // Returns the numbers that get the form "one", as they're displayed.
-fn singular_numbers(language: Definition, decimals: Decimals) -> List<Text> {
-  catalog = load(language, decimals, `{n: one {{n}} other {-}}`)
+fn singular_numbers(language: Definition, decimals: Decimals, cap: Int = 0) -> List<Text> {
+  catalog = load(language, decimals, `{n: one {{n}} other {-}}`, cap: cap)
   hundredths = List.filled_by(300, n => "{n / 100}.{(n % 100).zero_pad(2)}")
   given = List.filled_by(700, n => "{n}") + List.filled_by(9, n => "{n}001") + hundredths
   Set.of(given.map(n => text_for(catalog, n)).filter(text => text != "-")).keys()
@@ -110,5 +111,23 @@ test "there's a warning just when two numbers would get the same words, and neit
       catalog = load(language, decimals, "\{n: {exacts} one \{{wording}} other \{\{n} miles}}")
       expect catalog.problems().size == if hides and numbers.size - taken > 1 { 1 } else { 0 }
     }
+  }
+}
+
+test "under a cap, there's a warning just when a wording that hides the number is for several" {
+  rule = PluralRule { form: "one", condition: each(conditions) }
+  language = Definition { ..english, plural_rules: [rule] }
+  (min, max) = each((0, 0), (0, 1), (1, 1))
+  decimals = Decimals { min: u8(min), max: u8(max) }
+  cap = each(2, 20, 21, 101)
+  shown = singular_numbers(language, decimals, cap)
+
+  catalog = load(language, decimals, `{n: one {a mile} other {{n} miles}}`, cap: cap)
+  expect catalog.problems().size == if shown.size > 1 or shown.has("{cap}+") { 1 } else { 0 }
+
+  // Each of its examples is something that a reader can be shown.
+  for problem in catalog.problems() {
+    words = problem.explanation.replace(",", "").words().list()
+    expect words.all(word => not word[0].is_digit() or shown.has(word))
   }
 }
