@@ -43,6 +43,11 @@
       "name": "photo_liked",
       "parameters": [{"name": "likers", "kind": "group", "maxNames": 2}],
       "template": "{likers}{likers.others: =0 {} one { and {likers.others} other} other { and {likers.others} others}} {likers.count: one {likes} other {like}} your photo."
+    },
+    {
+      "name": "photos_unseen",
+      "parameters": [{"name": "count", "kind": "number", "cap": 99}],
+      "template": "You have {count} new {count: one {photo} other {photos}}."
     }
   ],
   "translations": [
@@ -60,6 +65,11 @@
       "message": "photo_liked",
       "language": "zorvan",
       "template": "{likers}{likers.others: =0 {} one { ut {likers.others} dren} few, part, other { ut {likers.others} drenov}} mir{likers: female {a} male {o} elder {um} neutral {}}{likers.count: =1 {} one, few, part, other {ri}} tu pik."
+    },
+    {
+      "message": "photos_unseen",
+      "language": "zorvan",
+      "template": "Tu hav {count} nov {count: one {pik} few {pika} part, other {pikov}}."
     }
   ]
 }

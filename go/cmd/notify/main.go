@@ -33,6 +33,8 @@ var outbox = []notification{
 	{"photo_liked", phrasebook.Values{"likers": phrasebook.Group(ann)}},
 	{"photo_liked", phrasebook.Values{"likers": phrasebook.Group(ann, bea)}},
 	{"photo_liked", phrasebook.Values{"likers": phrasebook.GroupOfSize(1236, ann, bea)}},
+	{"photos_unseen", phrasebook.Values{"count": phrasebook.Int(82)}},
+	{"photos_unseen", phrasebook.Values{"count": phrasebook.Int(1482)}},
 }
 
 func photosAdded(name, gender string, count int64) notification {

@@ -14,6 +14,8 @@ func Example() {
 	// [en] Ann likes your photo.
 	// [en] Ann and Bea like your photo.
 	// [en] Ann, Bea and 1,234 others like your photo.
+	// [en] You have 82 new photos.
+	// [en] You have 99+ new photos.
 	//
 	// To a reader of zorvan:
 	// [zorvan] Ann sela 1 pik.
@@ -24,4 +26,6 @@ func Example() {
 	// [zorvan] Ann mira tu pik.
 	// [zorvan] Ann u Bea mirari tu pik.
 	// [zorvan] Ann; Bea ut 1'234 drenov mirri tu pik.
+	// [zorvan] Tu hav 82 nov pika.
+	// [zorvan] Tu hav 99+ nov pikov.
 }
