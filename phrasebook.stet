@@ -7,7 +7,7 @@ must only panic explicitly
 
 import ./internal/accounting { accounts_for_groups, misleads_nobody, accounting_misleads_nobody }
 import ./internal/agreement { keeps_choices }
-import ./internal/argument { Argument, BadArgument, are_valid, present_all }
+import ./internal/argument { Argument, BadArgument, are_valid, keep_to_caps, present_all }
 import ./internal/checking { is_complete }
 import ./internal/filling { fill, filled, complete_templates_can_be_filled }
 import ./internal/language { Definition, Language, is_name, name_rule }
@@ -129,6 +129,15 @@ export fn Catalog.format(self, message: Str, language: Str, arguments: [Argument
       @entries[message].templates[result.language],
       @entries[message].parameters,
       present_all(arguments, @entries[message].parameters, @languages[result.language]),
+    )
+  }
+
+  // Nobody is shown a number that's above its cap, or gets wording that was chosen by one.
+  claim if succeeds {
+    keep_to_caps(
+      present_all(arguments, @entries[message].parameters, @languages[result.language]),
+      @entries[message].parameters,
+      @languages[result.language],
     )
   }
 

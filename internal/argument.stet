@@ -33,6 +33,7 @@ pub fn present_all(arguments: [Argument], parameters: Parameters, language: Lang
 
   claim succeeds == are_valid(arguments, parameters)
   claim if succeeds { can_fill(result, parameters, language) }
+  claim if succeeds { keep_to_caps(result, parameters, language) }
   claim if succeeds {
     every name, kind in parameters {
       is_groups_number(name) or is_presented(name, kind, result, arguments, language)
@@ -78,6 +79,23 @@ pub spec fn can_fill(fillers: Fillers, parameters: Parameters, language: Languag
     fillers.get(name) is some(filler)
       and (kind == :text or (filler.form is some(form) and kind.forms(language).has(form)))
   }
+}
+
+// Whatever was given, a capped value's text and form are those of a number that's at most the cap.
+pub spec fn keep_to_caps(fillers: Fillers, parameters: Parameters, language: Language) -> Bool {
+  every name, kind in parameters {
+    if kind is :number(precision) and precision.cap > 0 {
+      fillers.get(name) is some(filler) and keeps_to(precision.cap, filler, language)
+    }
+  }
+}
+
+spec fn keeps_to(cap: Int, filler: Filler, language: Language) -> Bool {
+  seen = filler.number else Number.of_count(max(cap, 0))
+  mark: Str = if filler.number is none { "+" } else { "" }
+  not seen.exceeds(cap)
+    and filler.text.bytes == language.style.display(seen).bytes + mark.bytes
+    and filler.form == language.plural_form(seen)
 }
 
 // A group comes with its size, and with the number that its names fall short of that by.

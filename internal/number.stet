@@ -97,6 +97,7 @@ pub spec fn Number.can_be_shown(self, decimals: Decimals) -> Bool {
 pub fn Number.is_above_cap(self, cap: Int) -> Bool {
   claim result == (cap > 0 and @exceeds(cap))
 
+  proof units_against_a_limit(value_of(@whole), @fraction, @fraction.size, cap)
   if cap <= 0 or @is_negative { return false }
 
   whole = to_int(@whole) else return true  // It's too large for any cap.
@@ -106,6 +107,19 @@ pub fn Number.is_above_cap(self, cap: Int) -> Bool {
 // With two decimals, this compares whole hundredths.
 pub spec fn Number.exceeds(self, limit: Int) -> Bool {
   (if @is_negative { -1 } else { 1 }) * @units(@fraction.size) > limit * 10.power(@fraction.size)
+}
+
+// Nobody reads "99+" unless the real number is above 99, however it was rounded.
+pub proof fn rounding_never_passes_a_cap(given: Number, decimals: Decimals, cap: Int) {
+  require cap > 0, decimals.min <= decimals.max
+
+  claim if given.rounded(decimals).exceeds(cap) { given.exceeds(cap) }
+
+  rounded = given.rounded(decimals)
+  units_against_a_limit(value_of(rounded.whole), rounded.fraction, rounded.fraction.size, cap)
+  units_against_a_limit(value_of(rounded.whole), rounded.fraction, decimals.max, cap)
+  units_against_a_limit(value_of(given.whole), given.fraction, Int(decimals.max) + 1, cap)
+  units_against_a_limit(value_of(given.whole), given.fraction, given.fraction.size, cap)
 }
 
 // The number without its sign, in whole hundredths if `places` is 2. Later decimals are dropped.

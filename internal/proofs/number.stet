@@ -25,6 +25,17 @@ proof fn units_of_all_digits(whole: [Digit], fraction: [Digit], places: Int) {
   claim units_of(value_of(whole), fraction, places) == value_of(whole + fraction[..places])
 }
 
+// The decimals only settle a comparison if the whole part is the limit itself.
+proof fn units_against_a_limit(whole: Int, fraction: [Digit], places: Int, limit: Int) {
+  require places >= 0
+
+  claim (units_of(whole, fraction, places) >= limit * 10.power(places)) == (whole >= limit)
+  claim (units_of(whole, fraction, places) > limit * 10.power(places))
+    == (whole > limit or (whole == limit and any at in 0..places { decimal(fraction, at) != 0 }))
+
+  if places > 0 { units_against_a_limit(whole, fraction, places - 1, limit) }
+}
+
 proof fn value_of_joined(front: [Digit], back: [Digit]) {
   claim value_of(front + back) == value_of(front) * 10.power(back.size) + value_of(back)
 }
