@@ -35,7 +35,6 @@ None.
 - Tags, genders and names are compared exactly. So "pt-BR" doesn't find "pt", and "Female" is neutral.
 - The names of values, forms and genders are made of ASCII letters, digits, `_` and `-`.
 - A choice needs all of its language's forms, even one that the message's decimals or cap rule out.
-- An `=` number that's above its cap is a mistake, like any other that can't be shown.
 - The examples in a problem keep to the number's cap, and may include "99+". Only a missing form that no
   reader would get has examples that can't be shown.
 - A wording that "99+" gets stands for many numbers, so it's warned of hiding the number even if it's
