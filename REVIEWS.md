@@ -57,3 +57,58 @@ with no problem or warning reported.
 
 One more is reported, but costs readers their language. The checks take each choice separately, so
 `{n: one {Ein Foto} other {}}{n: one {} other {{n} Fotos}}` is refused as blank, though it never is.
+
+## 2027-01-06, a second review, at e5bb71f
+
+### What was tried
+This looked where the first review didn't: at the warnings, at older versions, and at how the library lives
+in a Go process. Everything went through the Go package, on a release build, from callers that aren't committed.
+- All 63 sets of plural rules in ICU 72, cardinal and ordinal, copied in with their samples. Each loaded, and
+  389,000 numbers got the same digits and form as ICU gives them.
+- 5,000 generated choices, comparing each warning of a hidden number with what readers are sent. The only
+  differences were bug 1. Nested choices, groups' warnings and the advice in problems were tried by hand.
+- Rules 12 and 14 of NOTES.md: 25,000 generated catalogs each against builds from before groups (eb09cbe) and
+  before caps (5ddf4a4). Every text and problem was the same.
+- The race detector, `cgocheck2`, `checkptr`, CPU profiling, recovered nil pointers, a static link, 32 nested
+  choices on a 128 KB stack, and unmapping all of a source's text after loading it. Nothing went wrong.
+- Memory stayed level over 4.5 million calls to `Format`, 9,000 failed loads and 30 reloads. 100,000 broken
+  translations loaded in under a second.
+
+### Bugs
+Both are in the warnings, and neither changes which wording a reader gets. The first review's two are still open.
+
+English is the fallback, and the original is `{n: one {a photo} other {{n} photos}}`, with no decimals. French
+and Russian have CLDR's rules, so French's `one` is for 0 and 1.
+
+**1. Putting `=1` beside `one` silences the warning, and "une photo" is sent for 0.**
+- Input: the French `{n: =1, one {une photo} many, other {{n} photos}}`.
+- Right answer: `This wording is used for 0 and 1, but doesn't show the number`, as it is without the `=1,`.
+  The two templates send the same text for every number. README.md promises a warning for "a photo" in a form
+  that also means another number, and neither of its exceptions applies.
+- What happened: no problem or warning, and a reader with no photos is sent "une photo".
+- Likewise under a cap of 30, the Russian
+  `{n: =1, one {одна фотография} few {{n} фотографии} many, other {{n} фотографий}}` sends "одна фотография"
+  for 21 with no warning. Without the `=1,` it gets one.
+
+**2. A good template gets a warning that isn't true.** This one is minor.
+- Input: the French `{n: =0 {aucune photo} one, many, other {{n: one {une photo} many, other {{n} photos}}}}`.
+- Right answer: no warning, since only 1 gets "une photo". The same wordings in a single choice get none.
+- What happened: `This wording is used for 0 and 1, but doesn't show the number`, at column 45. But 0 is sent
+  "aucune photo".
+
+### For the owner to decide
+These follow the rules as they're written. Each was seen.
+1. **Following a problem's advice can send "une photo" for 0.** The French
+   `{n: =1 {une photo} many, other {{n} photos}}` is told to add `one {…}`, "for numbers such as 0 and 1". But
+   there it's for 0 alone, so `one {une photo}` loads with no warning, and goes only to readers with no photos.
+2. **`=1, one` also silences the warning about 21 people.** Russian's
+   `{g.count: =1, one {оценил} few, many, other {оценили}}` has an `=1`, so it sends the singular in
+   "Ann, Bob и ещё 19 оценил" with no warning.
+3. **One gender's wording can lose a name or a number.** A value only has to be shown somewhere. For
+   `{w} added {n} photos`, the German `{w: female, male {{w} hat {n} Fotos} neutral {Neue Fotos}}` gets no
+   warning. And where the original has forms, one gender's choice by `n` is enough, so another gender's
+   "добавил одно фото" is sent for 5 with no warning.
+4. **The first review's bug 2 isn't only about thousands.** With no decimals, `=0.5 {ein halbes}` is told
+   `Write =1`, which would send "a half" for 1.
+5. **A service that uses `go mod vendor` doesn't build.** It stops at `phrasebook.h: No such file or directory`.
+   README.md's `require` and `replace` work without vendoring, and it doesn't mention this.
