@@ -236,6 +236,28 @@ test "wording for an exact number accounts for everyone" {
   expect catalog.sent("en", group("Ann", 21)) == "en: 21 people like it"
 }
 
+fn with_pair(wording: Str) -> Text {
+  `{likers.count: =1 {{likers} likes} ` + wording + ` one, other {{likers.count} people like}} it`
+}
+
+test "wording for a size above 1 doesn't, since only some of the people may be given" {
+  template = with_pair(`=2 {{likers} like}`)
+  expect refusal(template).map(explanation => explanation.contains("no sign of the rest")) == [true]
+  expect load(french, template).sent("fr", group("Ann", 2)) == "en: Ann and 1 other like your photo"
+}
+
+test "it does once it chooses by the others" {
+  catalog = load(
+    original: with_pair(
+      `=2 {{likers}{likers.others: =0 {} one, other { and {likers.others} more}} like}`
+    )
+  )
+  expect catalog.problems().is_empty()
+  expect catalog.sent("en", group("Ann")) == "en: Ann likes it"
+  expect catalog.sent("en", group("Ann Bob")) == "en: Ann and Bob like it"
+  expect catalog.sent("en", group("Ann", 2)) == "en: Ann and 1 more like it"
+}
+
 test "an original in which people can vanish fails the load" {
   original = each(
     `{likers} liked it`,
