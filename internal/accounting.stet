@@ -4,7 +4,7 @@
 import ./argument { Fillers }
 import ./filling { has_all_it_needs, index_for, is_shown }
 import ./language { Language }
-import ./number { zero }
+import ./number { Number, zero }
 import ./parameter { Parameters, count_name, others_name }
 import ./template { Part, Choice, Wording, Mistake, has_place, point_into }
 
@@ -209,13 +209,13 @@ spec fn rules_out_zero(name: Str, choice: Choice, wording: Wording) -> Bool {
     and any other in choice.wordings { other.labels.has(:exact(zero)) }
 }
 
-// A reader who's shown a group's names also learns how many people it has, and none is shown that
+// A reader who's shown a group's names also learns of anyone who's left out, and none is shown that
 // it has 0 others.
 pub spec fn misleads_nobody(parts: [Part], parameters: Parameters, fillers: Fillers) -> Bool {
   every name, kind in parameters {
     if kind is :group(_) {
       (if is_shown(name, parts, fillers) {
-        is_told([count_name(name), others_name(name)], parts, fillers)
+        is_told(count_name(name), others_name(name), parts, fillers)
       })
         and if is_shown(others_name(name), parts, fillers) {
           not is_nobody(others_name(name), fillers)
@@ -224,19 +224,24 @@ pub spec fn misleads_nobody(parts: [Part], parameters: Parameters, fillers: Fill
   }
 }
 
-// The reader is shown one of the numbers, or gets a wording that's for its exact value and no form.
-spec fn is_told(numbers: [Text], parts: [Part], fillers: Fillers) -> Bool {
+// The reader is shown one of the numbers, or gets a wording for exactly as many as are left out. A
+// wording for the exact size will only do if nobody is.
+spec fn is_told(count: Text, others: Text, parts: [Part], fillers: Fillers) -> Bool {
   any part in parts {
     match part {
       :text(_) => false
-      :value(reference) => numbers.has(reference.name)
+      :value(reference) => reference.name == count or reference.name == others
       :choice(choice) => index_for(choice, fillers) is some(index)
-        and (is_told(numbers, choice.wordings[index].parts, fillers)
-          or (is_exact_about(numbers, choice, choice.wordings[index])
+        and (is_told(count, others, choice.wordings[index].parts, fillers)
+          or ((choice.name == others or (choice.name == count and is_nobody(others, fillers)))
             and fillers[choice.name].number is some(number)
-            and choice.wordings[index].labels.has(:exact(number))))
+            and is_worded_exactly(number, choice.wordings[index])))
     }
   }
+}
+
+spec fn is_worded_exactly(number: Number, wording: Wording) -> Bool {
+  wording.labels.has(:exact(number)) and every label in wording.labels { label is not :form(_) }
 }
 
 spec fn is_nobody(name: Str, fillers: Fillers) -> Bool {
@@ -256,38 +261,38 @@ pub proof fn accounting_misleads_nobody(
   prove every name, kind in parameters {
     if kind is :group(_) {
       (if is_shown(name, parts, fillers) {
-        is_told([count_name(name), others_name(name)], parts, fillers)
+        is_told(count_name(name), others_name(name), parts, fillers)
       })
         and if is_shown(others_name(name), parts, fillers) {
           not is_nobody(others_name(name), fillers)
         }
     }
   } by {
-    nobody_vanishes(name, [count_name(name), others_name(name)], parts, fillers)
+    nobody_vanishes(name, count_name(name), others_name(name), parts, fillers)
     nobody_reads_zero(others_name(name), parts, fillers)
   }
 }
 
-proof fn nobody_vanishes(group: Str, numbers: [Text], parts: [Part], fillers: Fillers) {
+proof fn nobody_vanishes(group: Str, count: Text, others: Text, parts: [Part], fillers: Fillers) {
   require has_all_it_needs(parts, fillers)
 
-  claim if not is_told(numbers, parts, fillers) {
-    can_be_silent_on(numbers, parts)
-      and if is_shown(group, parts, fillers) { can_vanish(group, numbers, parts) }
+  claim if not is_told(count, others, parts, fillers) {
+    can_be_silent_on([count, others], parts)
+      and if is_shown(group, parts, fillers) { can_vanish(group, [count, others], parts) }
   }
 
   prove every part in parts {
     if part is :choice(choice)
         and index_for(choice, fillers) is some(index)
-        and not is_told(numbers, choice.wordings[index].parts, fillers) {
-      can_be_silent_on(numbers, choice.wordings[index].parts)
+        and not is_told(count, others, choice.wordings[index].parts, fillers) {
+      can_be_silent_on([count, others], choice.wordings[index].parts)
         and if is_shown(group, choice.wordings[index].parts, fillers) {
-          can_vanish(group, numbers, choice.wordings[index].parts)
+          can_vanish(group, [count, others], choice.wordings[index].parts)
         }
     }
   } by {
     if part is :choice(choice) and index_for(choice, fillers) is some(index) {
-      nobody_vanishes(group, numbers, choice.wordings[index].parts, fillers)
+      nobody_vanishes(group, count, others, choice.wordings[index].parts, fillers)
     }
   }
 }

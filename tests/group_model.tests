@@ -70,8 +70,12 @@ fn ways(group: Name, pieces: [Piece]) -> List<Way> {
         Way { has_names: subject.field == :names, has_number: subject.field != :names },
       ]
       :choice(choice) => {
-        is_exact =
-          choice.by.group == group and choice.own_labels().all(label => label.starts_with("="))
+        // A size says how many are left out only if it's at most 1, since one person is always
+        // named.
+        is_exact = choice.by.group == group and choice.own_labels().all(label => {
+          if choice.by.field == :count { label is "=0" | "=1" } else { label.starts_with("=") }
+        })
+
         ways(group, choice.own).map(way => Way { ..way, has_number: way.has_number or is_exact })
           + ways(group, choice.rest)
       }
