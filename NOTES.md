@@ -18,7 +18,8 @@ None.
 8. A translation that's refused is reported on loading, and its readers get the whole message in the
    fallback language.
 9. Everyone in a group is accounted for. The names and `others` add up to its size, and a reader who's
-   shown only some names is also shown one of its two numbers, or gets wording for that exact number.
+   shown only some names is also shown one of its two numbers, or gets wording for exactly that many left
+   out.
 10. A group never gets a gender's wording unless everyone in it is known to have that gender.
 11. Nobody is shown a group's `others` when it's 0.
 12. A catalog with no groups sends the same text and refuses the same translations as it did before

@@ -1,11 +1,11 @@
 // Catches a template that would misreport a group, such as "Ann, Bob like it" for a thousand
 // people, or "Ann and 0 others".
 
-import ./argument { Fillers }
+import ./argument { Fillers, is_nobody, is_named_if_alone, lone_people_are_named }
 import ./filling { has_all_it_needs, index_for, is_shown }
 import ./language { Language }
 import ./number { Number, zero }
-import ./parameter { Parameters, count_name, others_name }
+import ./parameter { Parameters, count_name, others_name, is_count }
 import ./template { Part, Choice, Wording, Mistake, has_place, point_into }
 
 pub fn find_group_mistakes(
@@ -39,7 +39,8 @@ fn check_group(group: Str, parts: [Part], language: Language) -> List<Mistake> {
   if find_vanishing(group, [count, others], parts) is some(at) {
     explanation = "This can show some of the names in \"{group}\" with no sign of the rest. "
       + "Show \{{count}}, or write {sample(others, language)}. "
-      + "Only a wording that's just for exact numbers, such as =1, can do without."
+      + "Only a wording that's just for a size of 1, or for exact numbers of \"{others}\", "
+      + "can do without. A larger size doesn't say how many are named."
     mistakes.push(Mistake { at, explanation })
   }
 
@@ -113,11 +114,14 @@ fn has_silent_wording(numbers: [Text], choice: Choice) -> Bool {
   false
 }
 
-// Wording for =1 can say "one other" in words, but a form may stand for any number of people.
+// Wording for =1 can say "one other" in words, but a form may stand for any number of people. Nor
+// does a size above 1 say how many are left out, since the caller may give just the first person.
 fn implies_one_of(numbers: [Text], choice: Choice, wording: Wording) -> Bool {
   claim result == is_exact_about(numbers, choice, wording)
 
-  numbers.has(choice.name) and wording.labels.all(label => label is :exact(_))
+  numbers.has(choice.name) and wording.labels.all(label => {
+    label is :exact(number) and not (is_count(choice.name) and number.is_above_cap(1))
+  })
 }
 
 fn find_possible_zero(name: Str, parts: [Part]) -> Size? {
@@ -187,7 +191,9 @@ spec fn can_be_silent_on(numbers: [Text], parts: [Part]) -> Bool {
 }
 
 spec fn is_exact_about(numbers: [Text], choice: Choice, wording: Wording) -> Bool {
-  numbers.has(choice.name) and every label in wording.labels { label is not :form(_) }
+  numbers.has(choice.name) and every label in wording.labels {
+    label is :exact(number) and if is_count(choice.name) { not number.exceeds(1) }
+  }
 }
 
 // The number is shown somewhere that no enclosing choice keeps 0 from.
@@ -213,13 +219,9 @@ spec fn rules_out_zero(name: Str, choice: Choice, wording: Wording) -> Bool {
 // it has 0 others.
 pub spec fn misleads_nobody(parts: [Part], parameters: Parameters, fillers: Fillers) -> Bool {
   every name, kind in parameters {
-    if kind is :group(_) {
-      (if is_shown(name, parts, fillers) {
-        is_told(count_name(name), others_name(name), parts, fillers)
-      })
-        and if is_shown(others_name(name), parts, fillers) {
-          not is_nobody(others_name(name), fillers)
-        }
+    if kind is :group(_) and count_name(name) returns count and others_name(name) returns others {
+      (if is_shown(name, parts, fillers) { is_told(count, others, parts, fillers) })
+        and if is_shown(others, parts, fillers) { not is_nobody(others, fillers) }
     }
   }
 }
@@ -244,10 +246,6 @@ spec fn is_worded_exactly(number: Number, wording: Wording) -> Bool {
   wording.labels.has(:exact(number)) and every label in wording.labels { label is not :form(_) }
 }
 
-spec fn is_nobody(name: Str, fillers: Fillers) -> Bool {
-  fillers.get(name) is some(filler) and filler.number is some(number) and number.is_count(0)
-}
-
 pub proof fn accounting_misleads_nobody(
   parts: [Part],
   parameters: Parameters,
@@ -255,17 +253,14 @@ pub proof fn accounting_misleads_nobody(
   fillers: Fillers,
 ) {
   require accounts_for_groups(parts, parameters, language), has_all_it_needs(parts, fillers)
+  require lone_people_are_named(fillers, parameters)
 
   claim misleads_nobody(parts, parameters, fillers)
 
   prove every name, kind in parameters {
-    if kind is :group(_) {
-      (if is_shown(name, parts, fillers) {
-        is_told(count_name(name), others_name(name), parts, fillers)
-      })
-        and if is_shown(others_name(name), parts, fillers) {
-          not is_nobody(others_name(name), fillers)
-        }
+    if kind is :group(_) and count_name(name) returns count and others_name(name) returns others {
+      (if is_shown(name, parts, fillers) { is_told(count, others, parts, fillers) })
+        and if is_shown(others, parts, fillers) { not is_nobody(others, fillers) }
     }
   } by {
     nobody_vanishes(name, count_name(name), others_name(name), parts, fillers)
@@ -275,6 +270,7 @@ pub proof fn accounting_misleads_nobody(
 
 proof fn nobody_vanishes(group: Str, count: Text, others: Text, parts: [Part], fillers: Fillers) {
   require has_all_it_needs(parts, fillers)
+  require is_count(count), is_named_if_alone(count, others, fillers)
 
   claim if not is_told(count, others, parts, fillers) {
     can_be_silent_on([count, others], parts)

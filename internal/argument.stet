@@ -34,6 +34,7 @@ pub fn present_all(arguments: [Argument], parameters: Parameters, language: Lang
   claim succeeds == are_valid(arguments, parameters)
   claim if succeeds { can_fill(result, parameters, language) }
   claim if succeeds { keep_to_caps(result, parameters, language) }
+  claim if succeeds { lone_people_are_named(result, parameters) }
   claim if succeeds {
     every name, kind in parameters {
       is_groups_number(name) or is_presented(name, kind, result, arguments, language)
@@ -96,6 +97,29 @@ spec fn keeps_to(cap: Int, filler: Filler, language: Language) -> Bool {
   not seen.exceeds(cap)
     and filler.text.bytes == language.style.display(seen).bytes + mark.bytes
     and filler.form == language.plural_form(seen)
+}
+
+// A group of one leaves nobody out.
+pub spec fn lone_people_are_named(fillers: Fillers, parameters: Parameters) -> Bool {
+  every name, kind in parameters {
+    every count: Text {
+      every others: Text {
+        if kind is :group(_) and is_count_of(name, count) and is_others_of(name, others) {
+          is_named_if_alone(count, others, fillers)
+        }
+      }
+    }
+  }
+}
+
+pub spec fn is_named_if_alone(count: Text, others: Text, fillers: Fillers) -> Bool {
+  if fillers.get(count) is some(filler) and filler.number is some(size) and not size.exceeds(1) {
+    is_nobody(others, fillers)
+  }
+}
+
+pub spec fn is_nobody(name: Str, fillers: Fillers) -> Bool {
+  fillers.get(name) is some(filler) and filler.number is some(number) and number.is_count(0)
 }
 
 // A group comes with its size, and with the number that its names fall short of that by.

@@ -12,7 +12,7 @@ pub type Kind = text | person | number(Precision) | group(Int)
 pub type Parameters = Map<Text, Kind>
 
 pub fn count_name(group: Str) -> Text {
-  claim is_count_of(group, result)
+  claim is_count_of(group, result) and is_count(result)
 
   group + ".count"
 }

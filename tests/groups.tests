@@ -212,7 +212,8 @@ test "a translation in which people can vanish falls back" {
   expect catalog.explanations() == [
     `mistake at 1: This can show some of the names in "likers" with no sign of the rest. `
       + `Show {likers.count}, or write {likers.others: =0 {} one, other {… {likers.others} …}}. `
-      + `Only a wording that's just for exact numbers, such as =1, can do without.`,
+      + `Only a wording that's just for a size of 1, or for exact numbers of "likers.others", `
+      + `can do without. A larger size doesn't say how many are named.`,
   ]
   expect catalog.sent("fr", group("Ann Bob")) == "en: Ann and Bob like your photo"
 }
@@ -227,7 +228,7 @@ test "a translation that can say '0 others' falls back" {
   expect catalog.sent("fr", group("Ann Bob")) == "en: Ann and Bob like your photo"
 }
 
-test "wording for an exact number accounts for everyone" {
+test "wording for a size of 1 accounts for everyone" {
   catalog = load(
     original: `{likers.count: =1 {{likers} likes it} one, other {{likers.count} people like it}}`
   )
