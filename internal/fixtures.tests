@@ -21,11 +21,24 @@ pub const english = Definition {
   joiners: Joiners { pair: " and ", middle: ", ", last: " and " },
 }
 
+pub const german = Definition {
+  ..english,
+  tag: "de",
+  style: NumberStyle { ..english.style, decimal_separator: ",", group_separator: "." },
+}
+
 pub const french = Definition {
   ..english,
   tag: "fr",
   plural_rules: [PluralRule { form: "one", condition: "i = 0, 1" }],
   joiners: Joiners { pair: " et ", middle: ", ", last: " et " },
+}
+
+// This has all of CLDR's rules for French, which gives round millions a form.
+pub const full_french = Definition {
+  ..french,
+  plural_rules: french.plural_rules
+    + [PluralRule { form: "many", condition: "i != 0 and i % 1000000 = 0 and v = 0" }],
 }
 
 pub const russian = Definition {

@@ -2,16 +2,9 @@
 
 import /phrasebook { Catalog, Source, Message, Parameter, Translation }
 import /internal/argument { Argument, BadArgument }
-import /internal/fixtures { english, russian }
+import /internal/fixtures { english, german, russian }
 import /internal/language { Definition, PluralRule }
 import /internal/number { Decimals, Precision }
-import /internal/style { NumberStyle }
-
-const german = Definition {
-  ..english,
-  tag: "de",
-  style: NumberStyle { ..english.style, decimal_separator: ",", group_separator: "." },
-}
 
 const photos = `{n} new {n: one {photo} other {photos}}`
 const forms_in_russian = `{n} {n: one {one} few {few} many {many} other {other}}`
