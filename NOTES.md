@@ -22,12 +22,11 @@ None.
    out.
 10. A group never gets a gender's wording unless everyone in it is known to have that gender.
 11. Nobody is shown a group's `others` when it's 0.
-12. A catalog with no groups sends the same text and refuses the same translations as it did before
-    there were groups.
+12. Groups make no difference to a catalog that has none: to its text, or to which translations it refuses.
 13. No reader is shown a number that's above its cap, and the cap gets a "+" just when the rounded number
     is above it.
-14. A catalog with no caps sends the same text and reports the same problems as it did before there were
-    caps.
+14. Caps make no difference to a catalog that has none: to its text, or to its problems.
+15. A change to the checks never changes the text of a template that's used both before and after it.
 
 ## Other rules
 - A wrong template in the fallback language fails the whole load, since there'd be nothing to fall back
@@ -40,6 +39,10 @@ None.
   reader would get has examples that can't be shown.
 - A wording that "99+" gets stands for many numbers, so it's warned of hiding the number even if it's
   used for nothing else.
+- The warning about a hidden number takes choices by other values separately, and a group's two numbers
+  are separate values. It never counts a negative size or number of others.
+- If a wording holds a choice that shows the number somewhere, that choice's wordings are warned of in its
+  place.
 - The checks for a blank message, for a number with no choice and for people who vanish take each choice
   separately. So they may refuse a template for a mix of wordings that no reader gets, from two choices
   by the same value or group.

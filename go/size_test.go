@@ -51,6 +51,20 @@ func TestChoiceWithManyExactNumbers(t *testing.T) {
 	expectText(t, c, "added", "zv", added("Ann", "", 19_999), "zv: Ann pik")
 }
 
+func TestManyChoicesThatHideTheNumber(t *testing.T) {
+	var choices strings.Builder
+	for n := range 20_000 {
+		fmt.Fprintf(&choices, "{n: =%d, lone {a} part, other {{n}}}", n)
+	}
+
+	// This takes a few tenths of a second, or minutes if each wording's numbers are tried on every choice.
+	start := time.Now()
+	_, problems, err := Load(testSource(Translation{"added", "zv", "{who}" + choices.String()}))
+	if took := time.Since(start); err != nil || len(problems) != 20_000 || took > 10*time.Second {
+		t.Errorf("took %v, with %d problems and %v", took, len(problems), err)
+	}
+}
+
 func TestHostileTemplatesSpoilOnlyThemselves(t *testing.T) {
 	nested := func(depth int) string {
 		return strings.Repeat("{n: lone, part, other {", depth) + "{who} {n}" + strings.Repeat("}}", depth)

@@ -176,9 +176,10 @@ fn purpose(form: Str, kind: Kind, language: Language) -> Text {
   }
 
   // A choice needs even the forms that its own decimals or cap rule out.
-  var examples = language.examples_of(form, precision)
+  var examples = language.examples_of(form, precision, _ => true)
   if examples.is_empty() {
-    examples = language.examples_of(form, Precision { decimals: Decimals { min: 0, max: 2 } })
+    examples =
+      language.examples_of(form, Precision { decimals: Decimals { min: 0, max: 2 } }, _ => true)
   }
 
   if examples.is_empty() { "" } else { ", for numbers such as {listed(examples)}" }

@@ -160,12 +160,13 @@ spec fn Definition.form_of(self, displayed: Number) -> Text {
 }
 
 // Returns a few numbers that take this plural form when they're displayed with this precision, and
-// then the cap with its "+" if that does too. A form for rare numbers may have none.
+// then the cap with its "+" if that does too. A form for rare numbers may have none. `is_wanted` is
+// given none for the cap with its "+".
 pub fn Language.examples_of(
   self,
   form: Str,
   precision: Precision,
-  except: [Number] = [],
+  is_wanted: pure fn(read Number?) -> Bool,
 ) -> List<Text> {
   (decimals, cap) = (precision.decimals, precision.cap)
   var examples = List<Number>()
@@ -176,14 +177,14 @@ pub fn Language.examples_of(
     // Rounding adds the zeros. It also makes a copy, which would slow down loading if all had one.
     if candidate.fraction.size < decimals.min {
       displayed = candidate.rounded(decimals)
-      if @plural_form(displayed) == form and not except.has(displayed) { examples.push(displayed) }
-    } else if @plural_form(candidate) == form and not except.has(candidate) {
+      if @plural_form(displayed) == form and is_wanted(displayed) { examples.push(displayed) }
+    } else if @plural_form(candidate) == form and is_wanted(candidate) {
       examples.push(candidate)
     }
   }
 
   written = examples.map(number => "{number}")
-  if cap > 0 and @plural_form(Number.of_count(cap)) == form {
+  if cap > 0 and @plural_form(Number.of_count(cap)) == form and is_wanted(none) {
     written + ["{cap}+"]
   } else {
     written

@@ -28,7 +28,7 @@ test "a gender that the language doesn't have is neutral" {
 
 fn examples(definition: Definition, form: Str, min: u8 = 0, max: u8 = 2) -> Text {
   precision = Precision { decimals: number.Decimals { min, max } }
-  "[{Language.new(definition).examples_of(form, precision).join(", ")}]"
+  "[{Language.new(definition).examples_of(form, precision, _ => true).join(", ")}]"
 }
 
 test "a form's examples start with whole numbers if it has any" {

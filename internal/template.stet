@@ -29,6 +29,14 @@ pub fn Wording.has_exact(self, number: Number) -> Bool {
   @labels.any(label => label is :exact(exact) and exact == number)
 }
 
+pub fn Wording.exact_numbers(self) -> List<Number> {
+  @labels.filter_map(label => if label is :exact(number) { number } else { none })
+}
+
+pub fn Choice.exact_numbers(self) -> List<Number> {
+  @wordings.flat_map(wording => wording.exact_numbers())
+}
+
 Label is Shown {
   fn text(self) -> Text {
     match self {

@@ -3,7 +3,8 @@
 
 import ./language { Language }
 import ./number { Number, Precision, whole_numbers, zero }
-import ./parameter { Parameters, is_count }
+import ./number_set { NumberSet }
+import ./parameter { Parameters, is_count, is_groups_number }
 import ./phrases { listed }
 import ./template { Part, Choice, Wording, Mistake, has_place, point_into }
 
@@ -55,7 +56,7 @@ fn is_only_for_zero(wording: Wording, language: Language) -> Bool {
   wording.labels.all(label => match label {
     :exact(number) => number == zero
     :form(form) => form == language.plural_form(zero)
-      and language.examples_of(form, whole_numbers, except: [zero]).is_empty()
+      and language.examples_of(form, whole_numbers, number => number != zero).is_empty()
   })
 }
 
@@ -75,8 +76,9 @@ fn check_values(
       warnings.push(Mistake { at: 0, explanation })
     }
 
-    if kind is :number(precision) {
-      warnings.append(find_hidden_numbers(name, precision, parts, language))
+    if kind is :number(precision) and shows_only_in_choices(name, parts) {
+      var filters = List<Filter>()
+      warnings.append(find_hidden_numbers(name, precision, parts, language, edit filters))
     }
 
     if is_count(name) and not shows(name, parts) {
@@ -117,65 +119,126 @@ fn find_false_singulars(count: Str, parts: [Part], language: Language) -> List<M
 }
 
 fn leaves_one_to_its_form(choice: Choice) -> Bool {
-  choice.wordings.count(wording => wording.labels.any(label => label is :form(_))) > 1
+  choice.wordings.count(has_a_form) > 1
     and not choice.wordings.any(wording => wording.has_exact(one))
 }
 
+// Of the numbers that have `form`, only `numbers` get past this.
+type Filter { form: Text, numbers: NumberSet }
+
 // In English, "one" only means 1, so "a photo" will do. In other languages it may mean 21 too.
+// `filters` keep out the numbers that don't reach these parts, or that are shown outside them.
 fn find_hidden_numbers(
   name: Str,
   precision: Precision,
   parts: [Part],
   language: Language,
+  edit filters: List<Filter>,
 ) -> List<Mistake> {
   claim point_into(result, parts)
 
   var warnings = List<Mistake>()
-  if parts.any(part => part is :value(reference) and reference.name == name) { return warnings }
 
+  // With just one part that shows the number, the filters for its own wordings are enough.
+  from_outside = filters.size
+  if parts.count(part => shows_in(name, part)) > 1 {
+    for form in language.plural_forms {
+      filters.push(Filter { form, numbers: never_shown(name, form, parts) })
+    }
+  }
+
+  in_common = filters.size
   for part in parts {
     :choice(choice) = part else continue
-    is_shown_in_some = choice.name == name and shows_in_any(name, choice)
+    if not shows_in_any(name, choice) { continue }
+
     for wording in choice.wordings {
-      if shows(name, wording.parts) {
-        warnings.append(find_hidden_numbers(name, precision, wording.parts, language))
+      is_suspect = choice.name == name and has_a_form(wording) and can_hide(name, wording.parts)
+      has_choices_to_check = shows_only_in_choices(name, wording.parts)
+      if choice.name == name and (is_suspect or has_choices_to_check) {
+        for form in language.plural_forms {
+          filters.push(Filter { form, numbers: getting(wording, choice, form) })
+        }
       }
 
-      if is_shown_in_some and can_hide(name, wording.parts) {
-        numbers = examples_for(wording, choice, precision, language)
+      if has_choices_to_check {
+        warnings.append(find_hidden_numbers(name, precision, wording.parts, language, edit filters))
+      }
+
+      if is_suspect {
+        numbers = examples_for(wording, name, precision, language, filters)
         explanation = "This wording is used for {listed(numbers)}, but doesn't show the number. "
           + "To show it, write \{{name}}."
         is_for_several = numbers.size > 1 or numbers.any(number => number.ends_with("+"))
         if is_for_several { warnings.push(Mistake { at: wording.at, explanation }) }
       }
+
+      filters.truncate(in_common)
     }
   }
 
+  filters.truncate(from_outside)
   warnings
 }
 
-// Returns some numbers that would get this wording by their form.
+// Returns those of this wording's exact numbers that get past the filters, and some that have its
+// forms.
 fn examples_for(
   wording: Wording,
-  choice: Choice,
+  name: Str,
   precision: Precision,
   language: Language,
+  filters: [Filter],
 ) -> List<Text> {
-  var numbers = List<Text>()
-  for label in wording.labels {
-    :form(form) = label else continue
-    var except = exact_numbers(choice)
-    if is_count(choice.name) { except.push(zero) }
-    numbers.append(language.examples_of(form, precision, except))
+  by_form = wording.labels.flat_map(label => match label {
+    :form(form) =>
+      language.examples_of(form, precision, number => gets_past(filters, name, form, number))
+    :exact(_) => []
+  })
+
+  exact = wording.exact_numbers()
+    .filter(number => gets_past(filters, name, language.plural_form(number), number))
+  exact.map(number => "{number}").filter(written => not by_form.has(written)) + by_form
+}
+
+// A group's numbers are never negative, and its size is never 0.
+fn gets_past(filters: [Filter], name: Str, form: Str, number: read Number?) -> Bool {
+  if number is some(exact) and is_groups_number(name) {
+    if exact.is_negative or (is_count(name) and exact == zero) { return false }
+  }
+
+  filters.all(filter => filter.form != form or filter.numbers.has(number))
+}
+
+// Returns the numbers with this form that have a way through these parts on which they aren't
+// shown.
+fn never_shown(name: Str, form: Str, parts: [Part]) -> NumberSet {
+  var numbers = NumberSet.all_but([])
+  for part in parts {
+    if part is :value(reference) and reference.name == name { return NumberSet.only([]) }
+    :choice(choice) = part else continue
+
+    var through_any = NumberSet.only([])
+    for wording in choice.wordings {
+      var through = never_shown(name, form, wording.parts)
+      if choice.name == name { through.retain_all(getting(wording, choice, form)) }
+      through_any.add_all(through)
+    }
+
+    numbers.retain_all(through_any)
   }
 
   numbers
 }
 
-fn exact_numbers(choice: Choice) -> List<Number> {
-  labels = choice.wordings.flat_map(wording => wording.labels)
-  labels.filter_map(label => if label is :exact(number) { number } else { none })
+// Returns the numbers with this form that a choice gives this wording to.
+fn getting(wording: Wording, choice: Choice, form: Str) -> NumberSet {
+  var numbers = NumberSet.only(wording.exact_numbers())
+  if wording.has_form(form) { numbers.add_all(NumberSet.all_but(choice.exact_numbers())) }
+  numbers
 }
+
+fn has_a_form(wording: Wording) -> Bool { wording.labels.any(label => label is :form(_)) }
 
 // Whether some reader isn't shown the number. A choice by it that shows it somewhere doesn't count,
 // since that gets warnings of its own.
@@ -188,12 +251,18 @@ fn can_hide(name: Str, parts: [Part]) -> Bool {
   })
 }
 
-fn shows(name: Str, parts: [Part]) -> Bool {
-  parts.any(part => match part {
+fn shows(name: Str, parts: [Part]) -> Bool { parts.any(part => shows_in(name, part)) }
+
+fn shows_in(name: Str, part: Part) -> Bool {
+  match part {
     :text(_) => false
     :value(reference) => reference.name == name
     :choice(choice) => shows_in_any(name, choice)
-  })
+  }
+}
+
+fn shows_only_in_choices(name: Str, parts: [Part]) -> Bool {
+  shows(name, parts) and not parts.any(part => part is :value(reference) and reference.name == name)
 }
 
 fn shows_in_any(name: Str, choice: Choice) -> Bool {

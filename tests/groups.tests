@@ -304,6 +304,14 @@ test "a form that means several sizes does, and 0 isn't given as one of them" {
   ]
 }
 
+test "nor is an exact number that no group can have" {
+  template = each(
+    `{likers.count: =0, =-1, one {Une personne} other {{likers.count}}}`,
+    `{likers.others: =0 {-} =-1, one {Une personne} other {{likers.others}}}`,
+  )
+  expect load(french, template, original: "Liked").problems().is_empty()
+}
+
 test "0 does count as a number of others" {
   catalog = load(
     french,
