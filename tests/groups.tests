@@ -347,7 +347,21 @@ test "a verb that would be singular for 21 people is warned of, and still sent" 
   expect catalog.sent("ru", group("Аня/female")) == "ru: Аня оценила фото"
 }
 
-test "that warning needs a hidden size, separate wordings for forms, and no =1" {
+test "an =1 in the same wording doesn't silence that warning, and is to be set apart" {
+  names = `{likers}{likers.others: =0 {} one, few, many, other { и ещё {likers.others}}} `
+  catalog = load(russian, names + `{likers.count: =1, one {оценил} few, many, other {оценили}}`)
+  expect catalog.explanations() == [
+    "warning at {names.char_count() + 1}: "
+      + `"likers.count" has the form "one" for 21 people as well as for 1. `
+      + `Move =1 to a wording of its own for one person, and word "one" for several.`,
+  ]
+  expect catalog.sent("ru", group("Аня")) == "ru: Аня оценил"
+
+  mended = names + `{likers.count: =1 {оценил} one, few, many, other {оценили}}`
+  expect load(russian, mended).problems().is_empty()
+}
+
+test "that warning needs a hidden size, separate wordings for forms, and no =1 that's apart" {
   (translation, warnings) = each(
     (`{likers: female, male, neutral {{likers.count: one {a} few, many, other {b}}}}`, 1),
     (`{likers.count: =2 {c} one {a} few, many, other {b}}`, 1),
