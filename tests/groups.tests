@@ -381,3 +381,29 @@ test "it's given just when a size from 2 to 200 has the form of 1, even in an or
   catalog = load(original: `{likers.count: one {a} other {b}}`, fallback: fallback)
   expect catalog.problems().size == warnings
 }
+
+test "however the labels are shared out, it's given just when 1 and 21 people get one verb" {
+  verbs = ["a", "b", "c"]
+  labels: List<(Text, Str)> = [
+    ("=1", each("", "a", "b", "c")),
+    ("=2", each("", "a", "c")),
+    ("one", "a"),
+    ("few", each("a", "b")),
+    ("many, other", each("a", "b")),
+  ]
+
+  wordings = verbs.filter_map(words => {
+    sharing = labels.filter(label => label.1 == words).map(label => label.0)
+    if sharing.is_empty() { none } else { "{sharing.join(", ")} \{{words}}" }
+  })
+
+  catalog = load(russian, "\{likers.count: {wordings.join(" ")}}", original: "Liked")
+  has_separate_forms = labels[2..].any(label => label.1 != "a")
+  is_shared = catalog.sent("ru", group("Аня")) == catalog.sent("ru", group("Аня", 21))
+  expect catalog.problems().size == if has_separate_forms and is_shared { 1 } else { 0 }
+
+  // A second =1 would get the template refused.
+  for problem in catalog.problems() {
+    expect problem.is_warning and problem.explanation.contains("Add =1") == labels[0].1.is_empty()
+  }
+}
