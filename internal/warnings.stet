@@ -101,11 +101,13 @@ fn find_false_singulars(count: Str, parts: [Part], language: Language) -> List<M
   var warnings = List<Mistake>()
   for part in parts {
     :choice(choice) = part else continue
-    if choice.name == count and leaves_one_to_its_form(choice) {
+    if choice.name == count and words_one_as_its_form(choice, language) {
       form = language.plural_form(one)
       if sizes_above_one.first_where(size => language.plural_form(size) == form) is some(size) {
+        has_one = choice.wordings.any(wording => wording.has_exact(one))
+        advice = if has_one { "Move =1 to a wording of its own" } else { "Add =1 \{…}" }
         explanation = "\"{count}\" has the form \"{form}\" for {size} people as well as for 1. "
-          + "Add =1 \{…} for one person, and word \"{form}\" for several."
+          + "{advice} for one person, and word \"{form}\" for several."
         warnings.push(Mistake { at: choice.at, explanation })
       }
     }
@@ -118,9 +120,10 @@ fn find_false_singulars(count: Str, parts: [Part], language: Language) -> List<M
   warnings
 }
 
-fn leaves_one_to_its_form(choice: Choice) -> Bool {
+fn words_one_as_its_form(choice: Choice, language: Language) -> Bool {
+  form = language.plural_form(one)
   choice.wordings.count(has_a_form) > 1
-    and not choice.wordings.any(wording => wording.has_exact(one))
+    and choice.wordings.all(wording => not wording.has_exact(one) or wording.has_form(form))
 }
 
 // Of the numbers that have `form`, only `numbers` get past this.
