@@ -1,0 +1,86 @@
+// Following a problem's advice mustn't make a translation worse.
+
+import /phrasebook { Catalog, Source, Message, Parameter, Translation }
+import /internal/argument { Argument }
+import /internal/fixtures { english, german }
+import /internal/language { Definition, PluralRule }
+import /internal/number { Decimals, Precision }
+
+// The language is given the tag "xx", so that it can be English too.
+fn load(language: Definition, template: Str, min: u8 = 0, max: u8 = 0, cap: Int = 0) -> Catalog {
+  precision = Precision { decimals: Decimals { min, max }, cap }
+  Catalog.load(Source {
+    fallback: "en",
+    languages: [english, Definition { ..language, tag: "xx" }],
+    messages: [
+      Message {
+        name: "m",
+        parameters: [Parameter { name: "n", kind: :number(precision) }],
+        template: copy `{n: one {a photo} other {{n} photos}}`.bytes,
+      },
+    ],
+    translations: [Translation { message: "m", language: "xx", template: copy template.bytes }],
+  })
+}
+
+fn Catalog.sent(self, n: Str) -> Text {
+  @format("m", "xx", [Argument { name: "n", value: :number(n) }]).text
+}
+
+fn Catalog.mistakes(self) -> List<Text> {
+  @problems().filter(problem => not problem.is_warning).map(problem => problem.explanation)
+}
+
+const plain_digits = `Exact numbers are in plain digits, with no grouping and "." before decimals.`
+const or_remove = "Remove this one if it can't be written that way."
+
+fn with_exact(written: Str) -> Text {
+  "\{n: ={written} " + `{tausend Fotos} one {ein Foto} other {{n} Fotos}}`
+}
+
+test "an exact number that its decimals rule out isn't to be changed to another" {
+  exact = each("1.000", "0.5")
+  catalog = load(german, with_exact(exact))
+  expect catalog.mistakes() == [
+    "\"n\" is shown with no decimals, so the exact number {exact} never matches. "
+      + "{plain_digits} {or_remove}",
+  ]
+  expect catalog.sent("1") == "a photo"
+}
+
+test "a thousand is written in plain digits, and with three decimals =1.000 is one" {
+  catalog = load(german, with_exact("1000"))
+  expect catalog.problems().is_empty()
+  expect catalog.sent("1000") == "tausend Fotos"
+  expect catalog.sent("1") == "ein Foto"
+  expect load(german, with_exact("1.000"), min: 3, max: 3).sent("1") == "tausend Fotos"
+}
+
+test "another spelling of the same value is offered" {
+  for (language, exact, min, max, decimals, advice) in [
+    (english, "1", 1, 1, "1 decimal", "Write =1.0."),
+    (german, "1", 2, 2, "2 decimals", "Write =1.00."),
+    (english, "1.000", 0, 0, "no decimals", "Write =1."),
+    (english, "-1.50", 0, 2, "0 to 2 decimals, and no more than it needs", "Write =-1.5."),
+    (german, "1.50", 0, 2, "0 to 2 decimals, and no more than it needs", or_remove),
+  ] {
+    expect load(language, with_exact(exact), u8(min), u8(max)).mistakes() == [
+      "\"n\" is shown with {decimals}, so the exact number {exact} never matches. "
+        + "{plain_digits} {advice}",
+    ]
+  }
+}
+
+test "a comma in an exact number is explained, unless what follows it is a form" {
+  not_a_form = `"5" isn't a form for "n" in this language, which has "one" and "other".`
+  expect load(german, with_exact("1,5")).mistakes() == ["{not_a_form} {plain_digits}"]
+  expect load(german, `{n: 5 {fünf} one, other {{n}}}`).mistakes() == [not_a_form]
+
+  five = Definition { ..german, plural_rules: [PluralRule { form: "5", condition: "n = 5" }] }
+  expect load(five, `{n: =1,5 {eins oder fünf} other {{n}}}`).sent("5") == "eins oder fünf"
+}
+
+test "so is a space" {
+  expect load(german, with_exact(each("1 000", "1\u{202f}000"))).mistakes()
+    == ["This exact number has a space in it. {plain_digits}"]
+}
