@@ -84,3 +84,27 @@ test "so is a space" {
   expect load(german, with_exact(each("1 000", "1\u{202f}000"))).mistakes()
     == ["This exact number has a space in it. {plain_digits}"]
 }
+
+// Returns the exact numbers that these problems hold up as something to write.
+fn offers(mistakes: [Text]) -> List<Text> {
+  mistakes.flat_map(mistake => {
+    words = mistake.replace("Remove =", "").words().filter(word => word.starts_with("="))
+    words.map(word => word[1..].trim_suffix(".") + "")
+  })
+}
+
+test "however an exact number is spelled, only its own value is offered, and that works" {
+  language = each(english, german)
+  (min, max) = each((0, 0), (0, 2), (1, 1), (1, 2), (3, 3))
+  cap = each(0, 9)
+  (whole, mark) = (each("0", "1", "-1", "9"), each(".", ",", " "))
+  for digits in ["", "0", "000", "04", "5", "50", "996"] {
+    exact: Text = if digits.is_empty() { whole } else { "{whole}{mark}{digits}" }
+    for offer in offers(load(language, with_exact(exact), u8(min), u8(max), cap).mistakes()) {
+      // With any other mark, there's no telling which value was meant.
+      expect digits.is_empty() or (mark == "." and language.style.group_separator != ".")
+      expect offer.to_float() == exact.to_float()
+      expect load(language, with_exact(offer), u8(min), u8(max), cap).problems().is_empty()
+    }
+  }
+}
