@@ -27,6 +27,7 @@ None.
     is above it.
 14. Caps make no difference to a catalog that has none: to its text, or to its problems.
 15. A change to the checks never changes the text of a template that's used both before and after it.
+16. No problem tells a translator to change an exact number's value.
 
 ## Other rules
 - A wrong template in the fallback language fails the whole load, since there'd be nothing to fall back
@@ -35,6 +36,11 @@ None.
 - Tags, genders and names are compared exactly. So "pt-BR" doesn't find "pt", and "Female" is neutral.
 - The names of values, forms and genders are made of ASCII letters, digits, `_` and `-`.
 - A choice needs all of its language's forms, even one that the message's decimals or cap rule out.
+- If an exact number's decimals rule it out, the problem says how many the value has, and explains plain
+  digits. It offers only another spelling of the same value, and none if the number may have been meant as
+  another: one with a comma, or with a "." in a language that groups digits with ".".
+- `=1 000` gets the words about plain digits too, and so does `=1,5` unless "5" is one of the language's forms.
+- An exact number that's above its cap after rounding is only told to go, whatever its decimals.
 - The examples in a problem keep to the number's cap, and may include "99+". Only a missing form that no
   reader would get has examples that can't be shown.
 - A wording that "99+" gets stands for many numbers, so it's warned of hiding the number even if it's

@@ -1,10 +1,10 @@
 // Finds the mistakes that keep a template from being used.
 
 import ./language { Language, neutral_form }
-import ./number { Decimals, Precision }
+import ./number { Number, Decimals, Precision, without_trailing_zeros }
 import ./parameter { Kind, Parameters }
 import ./phrases { listed, quoted_list }
-import ./template { Part, Choice, Wording, Label, Mistake, is_space, point_into }
+import ./template { Part, Choice, Wording, Label, Mistake, is_space, plain_digits_rule, point_into }
 
 // A complete template has wording for whatever values it's given.
 pub spec fn is_complete(parts: [Part], parameters: Parameters, language: Language) -> Bool {
@@ -195,10 +195,11 @@ fn check_labels(choice: Choice, kind: Kind, language: Language) -> List<Mistake>
     invariant mistakes.is_empty() == are_live(done, kind, language)
     invariant every other: Label { seen.has(other) == done.has(other) }
 
+    is_split = has_split_number(wording, kind, language)
     for label in wording.labels {
       invariant mistakes.is_empty() == are_live(done, kind, language)
 
-      if why_never_chosen(label, choice.name, kind, language) is some(explanation) {
+      if why_never_chosen(label, choice.name, kind, language, is_split) is some(explanation) {
         mistakes.push(Mistake { at: wording.at, explanation })
       } else if seen.has(label) {
         explanation = "\"{label}\" already has wording in this choice. Remove one of the two."
@@ -213,7 +214,25 @@ fn check_labels(choice: Choice, kind: Kind, language: Language) -> List<Mistake>
   mistakes
 }
 
-fn why_never_chosen(label: Label, name: Str, kind: Kind, language: Language) -> Text? {
+// "=1,5" is read as two labels: the exact number 1, and a form called "5".
+fn has_split_number(wording: Wording, kind: Kind, language: Language) -> Bool {
+  kind is :number(_)
+    and wording.labels.any(label => label is :exact(_))
+    and wording.labels.any(label => {
+      label is :form(form)
+        and Number.parse(form) is not none
+        and not language.plural_forms.has(form)
+    })
+}
+
+// `is_split` is whether the label's wording has a number that a comma has split.
+fn why_never_chosen(
+  label: Label,
+  name: Str,
+  kind: Kind,
+  language: Language,
+  is_split: Bool,
+) -> Text? {
   claim (result is none) == can_be_chosen(label, kind, language)
 
   if label is :exact(number) and kind is :number(precision) {
@@ -223,12 +242,35 @@ fn why_never_chosen(label: Label, name: Str, kind: Kind, language: Language) -> 
     }
 
     if displayed == number { return none }
-    return "\"{name}\" is never shown as {number}, but as {displayed}. Write ={displayed}."
+
+    // A German's 1.000 may well be a thousand.
+    may_mean_another =
+      is_split or (number.fraction.size > 0 and language.style.group_separator == ".")
+    is_same_value = without_trailing_zeros(number.fraction).size <= precision.decimals.max
+    advice: Text = if is_same_value and not may_mean_another {
+      "Write ={displayed}."
+    } else {
+      "Remove this one if it can't be written that way."
+    }
+
+    return "\"{name}\" is shown with {described(precision.decimals)}, "
+      + "so the exact number {number} never matches. {plain_digits_rule} {advice}"
   }
 
   forms = kind.forms(language)
   if label is :form(form) and forms.has(form) { return none }
-  "\"{label}\" isn't a form for \"{name}\" in this language, which has {quoted_list(forms)}."
+
+  explanation =
+    "\"{label}\" isn't a form for \"{name}\" in this language, which has {quoted_list(forms)}."
+  if is_split { "{explanation} {plain_digits_rule}" } else { explanation }
+}
+
+fn described(decimals: Decimals) -> Text {
+  if decimals.min != decimals.max {
+    return "{decimals.min} to {decimals.max} decimals, and no more than it needs"
+  }
+
+  if decimals.max == 0 { "no decimals" } else { Int(decimals.max).with_noun("decimal", "decimals") }
 }
 
 fn unknown_value(name: Str, at: Size, parameters: Parameters) -> Mistake {

@@ -39,8 +39,11 @@ test "wording that could never be chosen is reported" {
     == [`12: "few" isn't a form for "n" in this language, which has "one" and "other".`]
   expect mistakes(mimi, `{who: =1 {a} neutral {b}}`)
     == [`6: "=1" isn't a form for "who" in this language, which has "neutral".`]
-  expect mistakes(mimi, `{km: =0 {a} other {b}}`)
-    == [`5: "km" is never shown as 0, but as 0.0. Write =0.0.`]
+  expect mistakes(mimi, `{km: =0 {a} other {b}}`) == [
+    `5: "km" is shown with 1 to 2 decimals, and no more than it needs, so the exact number 0 never `
+      + `matches. Exact numbers are in plain digits, with no grouping and "." before decimals. `
+      + `Write =0.0.`,
+  ]
   expect mistakes(mimi, `{n: =1 {a} =01, other {b}}`)
     == [`11: "=1" already has wording in this choice. Remove one of the two.`]
 }

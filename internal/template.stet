@@ -18,6 +18,9 @@ pub type Label = form(Text) | exact(Number)
 // The explanation is for a translator, so it says what to write.
 pub data Mistake { at: Size, explanation: Text }
 
+pub const plain_digits_rule =
+  `Exact numbers are in plain digits, with no grouping and "." before decimals.`
+
 // Templates are walked by recursion, on the caller's stack.
 const max_nesting = 32
 
@@ -218,6 +221,10 @@ fn parse_label(edit input: scan.Scanner) -> Label fails Mistake {
   if input.eat("=") {
     number = Number.parse(parse_word(edit input)) else {
       refuse(at, "After =, write a number in plain digits, as in =0 or =1.5.")
+    }
+
+    if input.peek_byte() is some(next) and next.is_digit() {
+      refuse(at, "This exact number has a space in it. {plain_digits_rule}")
     }
 
     return :exact(number)

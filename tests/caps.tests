@@ -128,9 +128,15 @@ test "an exact number above the cap is a mistake, since it's never shown" {
   expect catalog.sent("100", "de") == "99+ new photos"
 }
 
+fn never_matches(exact: Str) -> Text {
+  "\"n\" is shown with 1 decimal, so the exact number {exact} never matches. "
+    + `Exact numbers are in plain digits, with no grouping and "." before decimals. `
+}
+
 test "a translator is only told to write an exact number that the cap allows" {
   for (exact, explanation) in [
-    ("50.04", `"n" is never shown as 50.04, but as 50.0. Write =50.0.`),
+    ("50", never_matches("50") + "Write =50.0."),
+    ("50.04", never_matches("50.04") + "Remove this one if it can't be written that way."),
     ("50.1", `"n" is never shown as 50.1, but as 50+. Remove =50.1.`),
     ("60", `"n" is never shown as 60, but as 50+. Remove =60.`),
   ] {
