@@ -2,7 +2,7 @@
 
 import /phrasebook { Catalog, Source, Message, Parameter, Translation }
 import /internal/argument { Argument }
-import /internal/fixtures { english, german }
+import /internal/fixtures { english, german, full_french, russian }
 import /internal/language { Definition, PluralRule }
 import /internal/number { Decimals, Precision }
 
@@ -107,4 +107,21 @@ test "however an exact number is spelled, only its own value is offered, and tha
       expect load(language, with_exact(offer), u8(min), u8(max), cap).problems().is_empty()
     }
   }
+}
+
+const lacks_one = `The choice by "n" has no wording for "one". Add one {…}`
+
+test "a missing form's examples leave out the numbers that its choice words exactly" {
+  expect load(full_french, `{n: =1 {une photo} many, other {{n} photos}}`).mistakes()
+    == ["{lacks_one}, for numbers such as 0."]
+  expect load(russian, `{n: =1 {a} =21, few, many, other {{n}}}`, cap: 41).mistakes()
+    == ["{lacks_one}, for numbers such as 31, 41 and 41+."]
+}
+
+test "if that leaves none, it gives none" {
+  (language, template) = each(
+    (german, `{n: =1 {ein Foto} other {{n} Fotos}}`),
+    (full_french, `{n: =0 {aucune photo} =1 {une photo} many, other {{n} photos}}`),
+  )
+  expect load(language, template).mistakes() == ["{lacks_one}."]
 }
