@@ -125,3 +125,18 @@ test "if that leaves none, it gives none" {
   )
   expect load(language, template).mistakes() == ["{lacks_one}."]
 }
+
+test "once the form is added, its examples are just the first numbers that are sent it" {
+  (language, rest) =
+    each((german, "other"), (full_french, "many, other"), (russian, "few, many, other"))
+  exacts = [each("", "=0 \{x}"), each("", "=1 \{x}"), each("", "=21 \{x}", "=21,")].join(" ")
+  cap = each(21, 30, 60)
+  mistakes = load(language, "\{n: {exacts} {rest} \{x}}", cap: cap).mistakes()
+
+  mended = load(language, "\{n: one \{\{n}} {exacts} {rest} \{x}}", cap: cap)
+  sent = List.filled_by(cap + 2, n => mended.sent("{n}")).filter(text => text != "x")
+  expected = sent.filter(text => not text.ends_with("+")).first_items(4)
+    + sent.filter(text => text.ends_with("+"))
+  examples = mistakes[0].replace(",", "").words().filter(word => word[0].is_digit())
+  expect mistakes.size == 1 and examples.map(word => word.trim_suffix(".") + "") == expected
+}
