@@ -41,8 +41,9 @@ None.
   another: one with a comma, or with a "." in a language that groups digits with ".".
 - `=1 000` gets the words about plain digits too, and so does `=1,5` unless "5" is one of the language's forms.
 - An exact number that's above its cap after rounding is only told to go, whatever its decimals.
-- The examples in a problem keep to the number's cap, and may include "99+". Only a missing form that no
-  reader would get has examples that can't be shown.
+- The examples in a problem keep to the number's cap, and may include "99+". Only a missing form that the
+  decimals or cap rule out has examples that can't be shown.
+- A missing form's examples leave out the numbers that its own choice words exactly, even if none is left.
 - A wording that "99+" gets stands for many numbers, so it's warned of hiding the number even if it's
   used for nothing else.
 - The warning about a hidden number takes choices by other values separately, and a group's two numbers

@@ -2,6 +2,7 @@
 
 import ./language { Language, neutral_form }
 import ./number { Number, Decimals, Precision, without_trailing_zeros }
+import ./number_set { NumberSet }
 import ./parameter { Kind, Parameters }
 import ./phrases { listed, quoted_list }
 import ./template { Part, Choice, Wording, Label, Mistake, is_space, plain_digits_rule, point_into }
@@ -156,7 +157,7 @@ fn missing_forms(choice: Choice, kind: Kind, language: Language) -> List<Mistake
   for form in kind.forms(language) {
     if not choice.wordings.any(wording => wording.has_form(form)) {
       explanation = "The choice by \"{choice.name}\" has no wording for \"{form}\". "
-        + "Add {form} \{…}{purpose(form, kind, language)}."
+        + "Add {form} \{…}{purpose(form, choice, kind, language)}."
       mistakes.push(Mistake { at: choice.at, explanation })
     }
   }
@@ -165,7 +166,7 @@ fn missing_forms(choice: Choice, kind: Kind, language: Language) -> List<Mistake
 }
 
 // Says when a form is used, since its name may not tell a translator much.
-fn purpose(form: Str, kind: Kind, language: Language) -> Text {
+fn purpose(form: Str, choice: Choice, kind: Kind, language: Language) -> Text {
   :number(precision) = kind else {
     if form != neutral_form { return "" }
     if kind is :group(_) {
@@ -176,12 +177,11 @@ fn purpose(form: Str, kind: Kind, language: Language) -> Text {
   }
 
   // A choice needs even the forms that its own decimals or cap rule out.
-  var examples = language.examples_of(form, precision, _ => true)
-  if examples.is_empty() {
-    examples =
-      language.examples_of(form, Precision { decimals: Decimals { min: 0, max: 2 } }, _ => true)
-  }
+  is_ruled_out = language.examples_of(form, precision, _ => true).is_empty()
+  tried = if is_ruled_out { Precision { decimals: Decimals { min: 0, max: 2 } } } else { precision }
 
+  left = NumberSet.all_but(choice.exact_numbers())
+  examples = language.examples_of(form, tried, number => left.has(number))
   if examples.is_empty() { "" } else { ", for numbers such as {listed(examples)}" }
 }
 

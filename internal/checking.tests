@@ -24,7 +24,7 @@ test "each missing form is reported, however deep it is" {
 
 test "an exact number doesn't stand in for a form" {
   expect mistakes(english, `{n: =1 {a} other {b}}`)
-    == [`0: The choice by "n" has no wording for "one". Add one {…}, for numbers such as 1.`]
+    == [`0: The choice by "n" has no wording for "one". Add one {…}.`]
 }
 
 test "neutral wording is always needed" {
