@@ -199,6 +199,15 @@ test "a language with no joiners can't show names, but can show the numbers" {
   expect load(mimi, `{likers: neutral {{likers.count} mi}}`).sent("mm", group("A B")) == "mm: 2 mi"
 }
 
+test "its translator isn't told to write the names" {
+  catalog = load(mimi, `Likes: {likers.count}`, original: `{likers} ({likers.count})`)
+  expect catalog.explanations() == [
+    `warning at 1: The original shows "likers", but this never does. `
+      + `This language needs joiners before it can show names, so ask for it to be given them.`,
+  ]
+  expect catalog.sent("mm", group("A B")) == "mm: Likes: 2"
+}
+
 const verb = ` {likers.count: one {aime} other {aiment}} votre photo`
 
 test "a translation in which people can vanish falls back" {
