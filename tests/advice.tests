@@ -2,9 +2,10 @@
 
 import /phrasebook { Catalog, Source, Message, Parameter, Translation }
 import /internal/argument { Argument }
-import /internal/fixtures { english, german, full_french, russian }
+import /internal/fixtures { english, german, full_french, russian, mimi }
 import /internal/language { Definition, PluralRule }
-import /internal/number { Decimals, Precision }
+import /internal/number { Decimals, Precision, whole_numbers }
+import /internal/review { Problem }
 
 // The language is given the tag "xx", so that it can be English too.
 fn load(language: Definition, template: Str, min: u8 = 0, max: u8 = 0, cap: Int = 0) -> Catalog {
@@ -139,4 +140,36 @@ test "once the form is added, its examples are just the first numbers that are s
     + sent.filter(text => text.ends_with("+"))
   examples = mistakes[0].replace(",", "").words().filter(word => word[0].is_digit())
   expect mistakes.size == 1 and examples.map(word => word.trim_suffix(".") + "") == expected
+}
+
+fn problems_showing(names: [Text], language: Definition) -> List<Problem> {
+  parameters = [
+    Parameter { name: "album", kind: :text },
+    Parameter { name: "who", kind: :person },
+    Parameter { name: "n", kind: :number(whole_numbers) },
+    Parameter { name: "g", kind: :group(2) },
+  ]
+
+  original = `{album} {who} {n} {g} {g.count}`
+  template = `{g.count}` + names.map(name => " \{{name}}").join("")
+  catalog = Catalog.load(Source {
+    fallback: "en",
+    languages: [english, language],
+    messages: [Message { name: "m", parameters, template: copy original.bytes }],
+    translations: [
+      Translation { message: "m", language: language.tag, template: copy template.bytes },
+    ],
+  })
+
+  copy catalog.problems()
+}
+
+test "a warning says to write a value that's left out just when the language can show it" {
+  language = each(german, russian, mimi, Definition { ..russian, joiners: mimi.joiners })
+  name = each("album", "who", "n", "g")
+  can_be_shown = problems_showing([name], language).all(problem => problem.is_warning)
+
+  warnings = problems_showing([], language)
+  expect warnings.count(warning => warning.explanation.contains("\"{name}\"")) == 1
+  expect warnings.any(warning => warning.explanation.contains("\{{name}}")) == can_be_shown
 }
