@@ -73,6 +73,8 @@ None.
 - A joiner that's empty counts as missing, so names are never run together.
 - People in a group aren't compared, so someone who's given twice is named and counted twice.
 - A choice by a group's `count` needs all of its language's forms and may have `=0`, though no group is
-  empty. Warnings take no notice of a wording that's only for a size of 0.
+  empty, and 0 may be a missing form's example. Warnings take no notice of a wording that's only for a size
+  of 0.
 - A translation into a language with no joiners is still warned that it never shows the original's names.
+  The warning says that the language needs joiners first.
 - Each of a group's three mistakes is reported once for a template, at the first place that has it.

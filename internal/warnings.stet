@@ -71,8 +71,13 @@ fn check_values(
   var warnings = List<Mistake>()
   for name, kind in parameters {
     if shows(name, original) and not shows(name, parts) {
-      explanation =
-        "The original shows \"{name}\", but this never does. To show it, write \{{name}}."
+      advice: Text = if kind is :group(_) and language.joiners.middle.is_empty() {
+        "This language needs joiners before it can show names, so ask for it to be given them."
+      } else {
+        "To show it, write \{{name}}."
+      }
+
+      explanation = "The original shows \"{name}\", but this never does. {advice}"
       warnings.push(Mistake { at: 0, explanation })
     }
 
