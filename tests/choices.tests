@@ -2,7 +2,7 @@
 
 import /phrasebook { Catalog, Source, Message, Parameter, Translation }
 import /internal/argument { Argument, Person }
-import /internal/fixtures { english, french, russian, mimi }
+import /internal/fixtures { english, german, french, russian, mimi }
 import /internal/language { Definition }
 import /internal/number { Decimals, Precision }
 
@@ -110,6 +110,20 @@ test "an original that only words 0 specially asks for no choice" {
   catalog = load(`{n: =0 {No mail} one, other {You have mail}}`, russian, "Проверьте почту")
   expect catalog.problems().is_empty()
   expect sent(catalog, "ru") == "ru: Проверьте почту"
+}
+
+const floor = `{n: =-1 {Basement} one, other {Floor {n}}}`
+
+test "nor does one that only words -1 specially" {
+  catalog = load(floor, german, `Etage {n}`)
+  expect catalog.problems().is_empty()
+  expect sent(catalog, "de", n: "3") == "de: Etage 3"
+}
+
+test "so its other wordings may show the number with no choice" {
+  original = "\{who: female \{{floor}} male, neutral \{Floor \{n}}}"
+  catalog = load(original, japanese, `{n}階`)
+  expect sent(catalog, "en", who: "female", n: "-1") == "en: Basement"
 }
 
 test "leaving out a number as well as its choice is a mistake, and not just a warning" {
