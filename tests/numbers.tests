@@ -69,6 +69,16 @@ test "if the original's words for 1 aren't those for 5, a bare number isn't sent
   }
 }
 
+test "special words for an exact number ask for a choice just when that number is 1" {
+  exact = each("", "-") + each("0", "1", "2", "10", "11", "21") + each("", ".0", ".00", ".1", ".01")
+  places = u8(exact.cut('.').1?.size else 0)
+  original = "\{n: ={exact} \{special} one, other \{\{n}}}"
+
+  catalog = load(english, Decimals { min: places, max: places }, original, [`{n} pikov`])
+  is_sent = catalog.format("m", "zv", sample_arguments()).language == "zv"
+  expect is_sent == (exact.to_float() != 1.0)
+}
+
 // These are CLDR's rules for "one" in English, French, Danish, Russian, Lithuanian, Icelandic and
 // Slovenian, and then some invented ones.
 const conditions: List<Text> = [
