@@ -98,7 +98,9 @@ spec fn tells_forms_apart(name: Str, parts: [Part]) -> Bool {
 
 spec fn is_for_a_form(wording: Wording) -> Bool {
   any label in wording.labels {
-    if label is :exact(number) { number.whole == [1] and is_zero(number.fraction) }
+    if label is :exact(number) {
+      not number.is_negative and number.whole == [1] and is_zero(number.fraction)
+    }
   }
 }
 
@@ -142,12 +144,13 @@ fn varies_with(name: Str, parts: [Part]) -> Bool {
   })
 }
 
-// Wording for exactly 1 is a singular by another name. Wording for 0 or 100 says nothing of
+// Wording for exactly 1 is a singular by another name. Wording for 0, 100 or -1 says nothing of
 // grammar.
 fn acts_as_form(label: Label) -> Bool {
   match label {
     :form(_) => true
-    :exact(number) => number.whole == [1] and number.fraction.all(digit => digit == 0)
+    :exact(number) =>
+      not number.is_negative and number.whole == [1] and number.fraction.all(digit => digit == 0)
   }
 }
 
