@@ -2,7 +2,10 @@ package phrasebook
 
 import (
 	"errors"
+	"fmt"
+	"slices"
 	"testing"
+	"unicode/utf8"
 )
 
 // spelledSource has English, these other languages and these messages, each of which says "original".
@@ -41,5 +44,46 @@ func TestBadByteIsNotTheReplacementCharacterInATranslation(t *testing.T) {
 			t.Fatalf("%q: got %v, %v", translation, problems, err)
 		}
 		expectText(t, c, "m\uFFFD", "x\uFFFD", nil, "en: original")
+	}
+}
+
+// The catalog has whatever a bad spelling might be turned into, by dropping or replacing its bytes.
+func TestTagsAndNamesFindOnlyTheirOwnBytes(t *testing.T) {
+	pieces := []string{"", "a", "?", "\uFFFD", "\u00ff", "\xff", "\xc3", "\xed\xa0\x80"}
+	var spellings []string
+	for _, first := range pieces {
+		for _, second := range pieces {
+			spellings = append(spellings, first+second)
+		}
+	}
+	slices.Sort(spellings)
+	spellings = slices.Compact(spellings)
+	names := slices.DeleteFunc(slices.Clone(spellings), func(s string) bool { return !utf8.ValidString(s) })
+	tags := names[1:] // A name can be empty, but a tag can't.
+
+	source := spelledSource(tags, names)
+	for _, name := range spellings {
+		for _, tag := range spellings {
+			source.Translations = append(source.Translations, Translation{name, tag, fmt.Sprintf("%x/%x", name, tag)})
+		}
+	}
+	slices.Reverse(source.Translations) // Bad spellings now come before most of the good ones.
+
+	c, problems, err := Load(source)
+	if err != nil || len(problems) != len(source.Translations)-len(names)*len(tags) {
+		t.Fatal(err, len(problems))
+	}
+	for _, given := range source.Translations {
+		var want Formatted
+		if slices.Contains(names, given.Message) {
+			want = Formatted{"original", "en"}
+			if slices.Contains(tags, given.Language) {
+				want = Formatted{given.Template, given.Language}
+			}
+		}
+		got, err := c.Format(given.Message, given.Language, nil)
+		if got != want || errors.Is(err, ErrUnknownMessage) != (want == Formatted{}) {
+			t.Fatalf("%q: got %q, %v, want %q", given, got, err, want)
+		}
 	}
 }
