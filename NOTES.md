@@ -34,6 +34,7 @@ None.
   on. The service can keep the catalog that it had.
 - A half rounds away from zero, and a number that rounds to zero has no minus sign.
 - Tags, genders and names are compared exactly. So "pt-BR" doesn't find "pt", and "Female" is neutral.
+  One that isn't UTF-8 is unknown. A translation's problem shows U+FFFD in place of such bytes.
 - The names of values, forms and genders are made of ASCII letters, digits, `_` and `-`.
 - A choice needs all of its language's forms, even one that the message's decimals or cap rule out.
 - If an exact number's decimals rule it out, the problem says how many the value has, and explains plain

@@ -29,7 +29,9 @@ pub data Source {
 // Templates are bytes, so that one in the wrong encoding is a problem with only that template.
 pub data Message { name: Text, parameters: List<Parameter>, template: List<u8> }
 pub data Parameter { name: Text, kind: Kind }
-pub data Translation { message: Text, language: Text, template: List<u8> }
+
+// The name and the tag are bytes too, so that one in the wrong encoding is just unknown.
+pub data Translation { message: List<u8>, language: List<u8>, template: List<u8> }
 
 // A language, a message or a fallback template is wrong.
 pub data BadSource { problems: List<Problem> }
@@ -162,9 +164,11 @@ export fn Catalog.format(self, message: Str, language: Str, arguments: [Argument
 fn Catalog.add(edit self, translation: Translation) {
   claim @comes_from(old self, translation)
 
-  (message, tag) = (translation.message, translation.language)
-  language = @languages.get(tag) else return @leave_out(translation, "There's no such language.")
-  edit entry = @entries.get(message) else return @leave_out(translation, "There's no such message.")
+  (no_language, no_message) = ("There's no such language.", "There's no such message.")
+  tag = translation.language.utf8() else return @leave_out(translation, no_language)
+  language = @languages.get(tag) else return @leave_out(translation, no_language)
+  message = translation.message.utf8() else return @leave_out(translation, no_message)
+  edit entry = @entries.get(message) else return @leave_out(translation, no_message)
   if entry.templates.has(tag) {
     return @leave_out(translation, "The message already has a template in this language.")
   }
@@ -195,13 +199,11 @@ spec fn Catalog.comes_from(self, before: Catalog, translation: Translation) -> B
         and identical(@entries[name].parameters, entry.parameters)
         and every tag: Text {
           @entries[name].templates.get(tag)
-            == if name == translation.message
-                and tag == translation.language
-                and not entry.templates.has(tag) {
-                  before.parts_of(translation)
-                } else {
-                  entry.templates.get(tag)
-                }
+            == if translation.is_for(name, tag) and not entry.templates.has(tag) {
+              before.parts_of(translation)
+            } else {
+              entry.templates.get(tag)
+            }
         }
     })
     and before.problems.is_prefix_of(@problems)
@@ -210,11 +212,13 @@ spec fn Catalog.comes_from(self, before: Catalog, translation: Translation) -> B
 
 fn Catalog.leave_out(edit self, translation: Translation, explanation: Str) {
   @problems.push(Problem {
-    message: translation.message,
-    language: translation.language,
+    message: readable(translation.message),
+    language: readable(translation.language),
     explanation,
   })
 }
+
+fn readable(spelling: [u8]) -> Text { spelling.utf8() else spelling.utf8_lossy() }
 
 fn load_languages(definitions: [Definition]) -> Map<Text, Language> fails BadSource {
   claim succeeds == are_valid_languages(definitions)
@@ -332,9 +336,7 @@ pub proof fn readers_get_what_was_written(
       and catalog.format(message, language, arguments) returns sent {
     sent.language
       == if (any translation in source.translations {
-        translation.message == message
-          and translation.language == language
-          and catalog.parts_of(translation) is not none
+        translation.is_for(message, language) and catalog.parts_of(translation) is not none
       }) {
         language
       } else {
@@ -434,9 +436,7 @@ spec fn Catalog.first_good(
   language: Text,
 ) -> List<Part>? {
   claim (result is not none) == any translation in translations {
-    translation.message == message
-      and translation.language == language
-      and @parts_of(translation) is not none
+    translation.is_for(message, language) and @parts_of(translation) is not none
   }
 
   last = try translations.last()
@@ -444,15 +444,19 @@ spec fn Catalog.first_good(
     return parts
   }
 
-  if last.message == message and last.language == language { @parts_of(last) } else { none }
+  if last.is_for(message, language) { @parts_of(last) } else { none }
+}
+
+spec fn Translation.is_for(self, message: Text, language: Text) -> Bool {
+  @message == message.bytes and @language == language.bytes
 }
 
 // This is none if the translation has a mistake, or its message or its language is unknown.
 spec fn Catalog.parts_of(self, translation: Translation) -> List<Part>? {
   opaque
 
-  entry = try @entries.get(translation.message)
-  language = try @languages.get(translation.language)
+  entry = try @entries.get(try translation.message.utf8())
+  language = try @languages.get(try translation.language.utf8())
   usable(translation.template, try entry.templates.get(@fallback), entry.parameters, language)
 }
 
@@ -462,8 +466,8 @@ spec fn Catalog.reports_all(self, translations: [Translation]) -> Bool {
 
 spec fn Catalog.reports(self, translation: Translation) -> Bool {
   any problem in @problems {
-    problem.message == translation.message
-      and problem.language == translation.language
+    problem.message == readable(translation.message)
+      and problem.language == readable(translation.language)
       and not problem.is_warning
   }
 }

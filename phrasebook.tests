@@ -16,7 +16,11 @@ fn message(name: Str, template: Str) -> Message {
 }
 
 fn translation(language: Str, template: Str, name: Str = "added") -> Translation {
-  Translation { message: name, language, template: copy template.bytes }
+  Translation {
+    message: copy name.bytes,
+    language: copy language.bytes,
+    template: copy template.bytes,
+  }
 }
 
 fn source(translations: [Translation] = []) -> Source {

@@ -14,7 +14,7 @@ import (
 	"errors"
 	"fmt"
 	"runtime"
-	"strings"
+	"unicode/utf8"
 	"unsafe"
 )
 
@@ -81,13 +81,17 @@ func (c *nativeCatalog) format(message, language string, values Values) (Formatt
 		return Formatted{}, err
 	}
 
+	if !utf8.ValidString(message) {
+		return Formatted{}, ErrUnknownMessage
+	}
+
 	// With a heap of its own, a call can run beside others, and can't lose the catalog if it stops.
 	heap := newHeap()
 	defer freeHeap(heap)
 
 	var result C.phrasebook_FormattedOrFormatError
 	err = attempt(func() C.phrasebook_TryStatus {
-		name, tag := str(l.key(message)), str(l.key(language))
+		name, tag := str(l.text(message)), str(l.key(language))
 		return C.phrasebook_try_Catalog_format(heap, c.handle, name, tag, arguments, &result)
 	})
 	if err != nil {
@@ -223,8 +227,8 @@ func (l *lender) parameter(parameter Parameter) (c C.phrasebook_Parameter) {
 
 func (l *lender) translation(translation Translation) C.phrasebook_Translation {
 	return C.phrasebook_Translation{
-		message:   l.key(translation.Message),
-		language:  l.key(translation.Language),
+		message:   l.bytes(translation.Message),
+		language:  l.bytes(translation.Language),
 		template_: l.bytes(translation.Template),
 	}
 }
@@ -290,10 +294,13 @@ func str(text C.phrasebook_Text) C.phrasebook_Str {
 	return C.phrasebook_Str{data: text.data, size: text.size}
 }
 
-// key lends text that's only looked up. If it isn't UTF-8 it finds nothing, where the library would
-// otherwise stop the whole call.
+// key lends a tag, a gender or a value's name that's only looked up. The library would stop the whole
+// call if it weren't UTF-8, so it's then left empty, which none of those can be in a catalog.
 func (l *lender) key(s string) C.phrasebook_Text {
-	return l.text(strings.ToValidUTF8(s, "\uFFFD"))
+	if !utf8.ValidString(s) {
+		return C.phrasebook_Text{}
+	}
+	return l.text(s)
 }
 
 func (l *lender) bytes(s string) C.phrasebook_U8List {

@@ -1,11 +1,12 @@
 // Following a problem's advice mustn't make a translation worse.
 
-import /phrasebook { Catalog, Source, Message, Parameter, Translation }
+import /phrasebook { Catalog, Source, Message, Parameter }
 import /internal/argument { Argument }
 import /internal/fixtures { english, german, full_french, russian, mimi }
 import /internal/language { Definition, PluralRule }
 import /internal/number { Decimals, Precision, whole_numbers }
 import /internal/review { Problem }
+import ./sources { translation_of }
 
 // The language is given the tag "xx", so that it can be English too.
 fn load(language: Definition, template: Str, min: u8 = 0, max: u8 = 0, cap: Int = 0) -> Catalog {
@@ -20,7 +21,7 @@ fn load(language: Definition, template: Str, min: u8 = 0, max: u8 = 0, cap: Int 
         template: copy `{n: one {a photo} other {{n} photos}}`.bytes,
       },
     ],
-    translations: [Translation { message: "m", language: "xx", template: copy template.bytes }],
+    translations: [translation_of("m", "xx", template)],
   })
 }
 
@@ -156,9 +157,7 @@ fn problems_showing(names: [Text], language: Definition) -> List<Problem> {
     fallback: "en",
     languages: [english, language],
     messages: [Message { name: "m", parameters, template: copy original.bytes }],
-    translations: [
-      Translation { message: "m", language: language.tag, template: copy template.bytes },
-    ],
+    translations: [translation_of("m", language.tag, template)],
   })
 
   copy catalog.problems()

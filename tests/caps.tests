@@ -1,10 +1,11 @@
 // Messages that show a big number as "99+".
 
-import /phrasebook { Catalog, Source, Message, Parameter, Translation }
+import /phrasebook { Catalog, Source, Message, Parameter }
 import /internal/argument { Argument, BadArgument }
 import /internal/fixtures { english, german, russian }
 import /internal/language { Definition, PluralRule }
 import /internal/number { Decimals, Precision }
+import ./sources { translation_of }
 
 const photos = `{n} new {n: one {photo} other {photos}}`
 const forms_in_russian = `{n} {n: one {one} few {few} many {many} other {other}}`
@@ -28,7 +29,7 @@ fn load(cap: Int, original: Str = photos, places: u8 = 0) -> Catalog {
 }
 
 fn translated(cap: Int, language: Str, template: Str, places: u8 = 0) -> Catalog {
-  translations = [Translation { message: "m", language, template: copy template.bytes }]
+  translations = [translation_of("m", language, template)]
   Catalog.load(Source { ..source([capped("n", cap, places)], photos), translations })
 }
 

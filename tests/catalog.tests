@@ -4,6 +4,7 @@
 import /phrasebook { Catalog, Source, Message, Parameter, Translation }
 import /internal/fixtures { english, zorvan, mimi, sample_arguments }
 import /internal/number { Decimals, Precision }
+import ./sources { translation_of }
 
 // The catalog has no language "xx", and no message "gone".
 type Tag = en | zv | mm | xx
@@ -122,7 +123,7 @@ fn compare(fallback: Tag, submissions: [Submission]) {
   for at, submission in submissions {
     (name, tag) = (submission.name, submission.tag)
     template = written("#{at}", tag, submission.draft)
-    translations.push(Translation { message: name.name, language: tag.name, template })
+    translations.push(translation_of(name.name, tag.name, template))
     if is_good(submission) and tag != fallback and not kept.has((name, tag)) {
       kept[(name, tag)] = at
     } else {

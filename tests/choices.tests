@@ -1,10 +1,11 @@
 // A translation has to choose by whatever the original's words vary with.
 
-import /phrasebook { Catalog, Source, Message, Parameter, Translation }
+import /phrasebook { Catalog, Source, Message, Parameter }
 import /internal/argument { Argument, Person }
 import /internal/fixtures { english, german, french, russian, mimi }
 import /internal/language { Definition }
 import /internal/number { Decimals, Precision }
+import ./sources { translation_of }
 
 const japanese = Definition { ..mimi, tag: "ja" }
 
@@ -19,9 +20,7 @@ fn load(original: Str, language: Definition, translation: Str) -> Catalog {
     fallback: "en",
     languages: [english, language],
     messages: [Message { name: "m", parameters, template: copy original.bytes }],
-    translations: [
-      Translation { message: "m", language: language.tag, template: copy translation.bytes },
-    ],
+    translations: [translation_of("m", language.tag, translation)],
   })
 }
 

@@ -1,9 +1,10 @@
 // Compares the library with a plain model, on generated templates that have two groups. The model
 // knows only Zorvan, and calls none of the library.
 
-import /phrasebook { Catalog, Source, Message, Parameter, Translation }
+import /phrasebook { Catalog, Source, Message, Parameter }
 import /internal/argument { Argument, Group, Person }
 import /internal/fixtures { english, zorvan }
+import ./sources { translation_of }
 
 table Name | max_names: Int {
   likers   | 3
@@ -166,7 +167,7 @@ fn compare(pieces: [Piece], likers: Crowd, hosts: Crowd) {
     fallback: "en",
     languages: [english, zorvan],
     messages: [Message { name: "m", parameters, template: copy "fallback".bytes }],
-    translations: [Translation { message: "m", language: "zv", template: copy template.bytes }],
+    translations: [translation_of("m", "zv", template)],
   })
 
   is_refused =

@@ -5,6 +5,7 @@ import /internal/argument { Argument, BadArgument, Group, Person, Reason, Value 
 import /internal/fixtures { english, french, russian, mimi }
 import /internal/joiners { Joiners }
 import /internal/language { Definition, PluralRule }
+import ./sources { translation_of }
 
 const zed = Definition {
   ..mimi,
@@ -36,8 +37,7 @@ fn load(
   parameters = [Parameter { name: "likers", kind: :group(max_names) }]
   var translations = List<Translation>()
   if not translation.is_empty() {
-    template = copy translation.bytes
-    translations.push(Translation { message: "m", language: language.tag, template })
+    translations.push(translation_of("m", language.tag, translation))
   }
 
   Catalog.load(Source {

@@ -1,10 +1,11 @@
 // The warning about a wording that stands for several numbers, and doesn't show which.
 
-import /phrasebook { Catalog, Source, Message, Parameter, Translation }
+import /phrasebook { Catalog, Source, Message, Parameter }
 import /internal/argument { Argument, Person }
 import /internal/fixtures { english, german, full_french, russian }
 import /internal/language { Definition }
 import /internal/number { Precision, whole_numbers }
+import ./sources { translation_of }
 
 const photos = `{n: one {a photo} other {{n} photos}}`
 
@@ -14,9 +15,7 @@ fn load(language: Definition, template: Str, cap: Int = 0) -> Catalog {
     fallback: "en",
     languages: [english, language],
     messages: [Message { name: "m", parameters, template: copy photos.bytes }],
-    translations: [
-      Translation { message: "m", language: language.tag, template: copy template.bytes },
-    ],
+    translations: [translation_of("m", language.tag, template)],
   })
 }
 

@@ -1,9 +1,10 @@
 // Compares the whole library with a plain model, on generated templates and values. The model knows
 // only Zorvan, uses integer arithmetic, and calls none of the library.
 
-import /phrasebook { Catalog, Source, Message, Parameter, Translation }
+import /phrasebook { Catalog, Source, Message, Parameter }
 import /internal/fixtures { english, zorvan, parameters, sample_arguments }
 import /internal/number { Precision }
+import ./sources { translation_of }
 
 type Plural = part | lone | few | other
 type Gender = female | male | elder | neutral
@@ -129,7 +130,7 @@ test "a translation is sent as the model says, or falls back if it lacks a form"
     fallback: "en",
     languages: [english, zorvan],
     messages: [Message { name: "m", parameters: values, template: copy "fallback".bytes }],
-    translations: [Translation { message: "m", language: "zv", template: copy template.bytes }],
+    translations: [translation_of("m", "zv", template)],
   })
 
   sent = catalog.format("m", "zv", sample_arguments(name, gender?.name else "unknown", km: km))

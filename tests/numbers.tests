@@ -1,9 +1,10 @@
 // Judges the checks on loading by what readers are sent, however a template is written.
 
-import /phrasebook { Catalog, Source, Message, Parameter, Translation }
+import /phrasebook { Catalog, Source, Message, Parameter }
 import /internal/fixtures { english, zorvan, mimi, sample_arguments }
 import /internal/language { Definition, PluralRule }
 import /internal/number { Decimals, Precision }
+import ./sources { translation_of }
 
 fn load(
   fallback: Definition,
@@ -21,9 +22,7 @@ fn load(
     fallback: fallback.tag,
     languages: [fallback, zorvan],
     messages: [Message { name: "m", parameters, template: copy template.bytes }],
-    translations: in_zorvan.map(text => {
-      Translation { message: "m", language: "zv", template: copy text.bytes }
-    }),
+    translations: in_zorvan.map(text => { translation_of("m", "zv", text) }),
   })
 }
 
