@@ -1,4 +1,6 @@
 # Reviews
+Each review describes the commit that it names. The four bugs below have since been fixed. So have the first
+review's point 1 for the owner, apart from `=0, =1 {}`, and the second's points 1, 2 and 4.
 
 ## 2027-01-06, at 76e6082
 
