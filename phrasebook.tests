@@ -1,5 +1,6 @@
 import ./internal/fixtures { english, zorvan, mimi, parameters, sample_arguments }
 import ./internal/number { Decimals, Precision }
+import ./tests/helpers { translation_of, sent, refusal, with_owners }
 
 const added_in_english =
   `{who: female {She} male {He} neutral {They}} added {n} ` + `{n: one {photo} other {photos}}`
@@ -15,101 +16,82 @@ fn message(name: Str, template: Str) -> Message {
   }
 }
 
-fn translation(language: Str, template: Str, name: Str = "added") -> Translation {
-  Translation {
-    message: copy name.bytes,
-    language: copy language.bytes,
-    template: copy template.bytes,
-  }
-}
-
 fn source(translations: [Translation] = []) -> Source {
   Source {
     fallback: "en",
     languages: [english, zorvan, mimi],
-    messages: [message("added", added_in_english)],
+    messages: [message("m", added_in_english)],
     translations,
   }
 }
 
-fn Catalog.added(self, language: Str, n: Str) -> Text {
-  formatted = @format("added", language, sample_arguments(n: n))
-  "{formatted.language}: {formatted.text}"
-}
-
-fn summaries(problems: [Problem]) -> List<Text> {
-  problems.map(problem => "{problem.message}/{problem.language}: {problem.explanation}")
-}
-
-fn refusal(bad: Source) -> List<Text> {
-  _ = Catalog.load(bad) catch e { return summaries(e.problems) }
-  []
-}
-
 test "a reader gets their own language" {
-  catalog = Catalog.load(source([translation("zv", added_in_zorvan)]))
+  catalog = Catalog.load(source([translation_of("m", "zv", added_in_zorvan)]))
   expect catalog.problems().is_empty()
-  expect catalog.added("en", "3") == "en: She added 3 photos"
-  expect catalog.added("zv", "100021") == "zv: 1'00'021 pik sela"
+  expect sent(catalog, "en", sample_arguments(n: "3")) == "en: She added 3 photos"
+  expect sent(catalog, "zv", sample_arguments(n: "100021")) == "zv: 1'00'021 pik sela"
 }
 
 test "a missing form means the whole message falls back, with the fallback's rules and grouping" {
-  catalog = Catalog.load(source([translation("zv", added_in_zorvan.replace("few \{pika}", ""))]))
-  expect catalog.problems().map(problem => (problem.message, problem.language)) == [("added", "zv")]
+  catalog =
+    Catalog.load(source([translation_of("m", "zv", added_in_zorvan.replace("few \{pika}", ""))]))
+  expect catalog.problems().map(problem => (problem.message, problem.language)) == [("m", "zv")]
 
   // The translation does have wording for this number.
-  expect catalog.added("zv", "100021") == "en: She added 100,021 photos"
+  expect sent(catalog, "zv", sample_arguments(n: "100021")) == "en: She added 100,021 photos"
 }
 
 test "a translation with no plural forms falls back, unless its language has none" {
   bare = `{n} pikov {who: female, male, elder, neutral {sel}}`
-  catalog = Catalog.load(source([translation("zv", bare), translation("mm", `{n} mi`)]))
+  catalog =
+    Catalog.load(source([translation_of("m", "zv", bare), translation_of("m", "mm", `{n} mi`)]))
   expect catalog.problems().map(problem => problem.language) == ["zv"]
-  expect catalog.added("zv", "1") == "en: She added 1 photo"
-  expect catalog.added("mm", "1000") == "mm: 1000 mi"
+  expect sent(catalog, "zv", sample_arguments(n: "1")) == "en: She added 1 photo"
+  expect sent(catalog, "mm", sample_arguments(n: "1000")) == "mm: 1000 mi"
 }
 
 test "a translation with no plural forms falls back if the original words 1 as an exact number" {
-  messages = [message("added", `{n: =1 {a photo} one, other {{n} photos}}`)]
-  catalog = Catalog.load(Source { ..source([translation("zv", `{n} pikov`)]), messages })
-  expect catalog.added("zv", "1") == "en: a photo"
+  messages = [message("m", `{n: =1 {a photo} one, other {{n} photos}}`)]
+  catalog = Catalog.load(Source { ..source([translation_of("m", "zv", `{n} pikov`)]), messages })
+  expect sent(catalog, "zv", sample_arguments(n: "1")) == "en: a photo"
 }
 
 test "a template with a warning is still used, even the fallback's" {
-  messages = [message("added", `{n: one {{n}} other {some}}`)]
-  catalog = Catalog.load(Source { ..source([translation("mm", "mi")]), messages })
+  messages = [message("m", `{n: one {{n}} other {some}}`)]
+  catalog = Catalog.load(Source { ..source([translation_of("m", "mm", "mi")]), messages })
   expect catalog.problems().map(problem => (problem.language, problem.is_warning))
     == [("en", true), ("mm", true)]
-  expect catalog.added("mm", "1") == "mm: mi"
+  expect sent(catalog, "mm", sample_arguments(n: "1")) == "mm: mi"
 }
 
 test "a language that's unknown or has no translation falls back" {
-  expect Catalog.load(source()).added(each("mm", "xx", ""), "1") == "en: She added 1 photo"
+  expect sent(Catalog.load(source()), each("mm", "xx", ""), sample_arguments(n: "1"))
+    == "en: She added 1 photo"
 }
 
 test "a translation that has no place is reported, and spoils no other" {
   catalog = Catalog.load(source([
-    translation("xx", "a"),
-    translation("zv", "a", name: "removed"),
-    translation("zv", added_in_zorvan),
-    translation("zv", "again"),
-    translation("en", "again"),
+    translation_of("m", "xx", "a"),
+    translation_of("removed", "zv", "a"),
+    translation_of("m", "zv", added_in_zorvan),
+    translation_of("m", "zv", "again"),
+    translation_of("m", "en", "again"),
   ]))
-  expect summaries(catalog.problems()) == [
-    "added/xx: There's no such language.",
+  expect with_owners(catalog.problems()) == [
+    "m/xx: There's no such language.",
     "removed/zv: There's no such message.",
-    "added/zv: The message already has a template in this language.",
-    "added/en: The message already has a template in this language.",
+    "m/zv: The message already has a template in this language.",
+    "m/en: The message already has a template in this language.",
   ]
-  expect catalog.added("zv", "2") == "zv: 2 pika sela"
-  expect catalog.added("en", "2") == "en: She added 2 photos"
+  expect sent(catalog, "zv", sample_arguments(n: "2")) == "zv: 2 pika sela"
+  expect sent(catalog, "en", sample_arguments(n: "2")) == "en: She added 2 photos"
 }
 
 test "a caller's mistake fails in every language" {
-  catalog = Catalog.load(source([translation("zv", added_in_zorvan)]))
+  catalog = Catalog.load(source([translation_of("m", "zv", added_in_zorvan)]))
   language = each("en", "zv", "xx")
   expect catalog.format("removed", language, sample_arguments()) fails :unknown_message
-  expect catalog.format("added", language, sample_arguments(km: "far")) fails :bad_argument(
+  expect catalog.format("m", language, sample_arguments(km: "far")) fails :bad_argument(
     BadArgument { name: "km", reason: :not_a_number }
   )
 }

@@ -1,33 +1,13 @@
 // Following a problem's advice mustn't make a translation worse.
 
-import /phrasebook { Catalog, Source, Message, Parameter }
-import /internal/argument { Argument }
+import /phrasebook { Catalog, Parameter }
 import /internal/fixtures { english, german, full_french, russian, mimi }
 import /internal/language { Definition, PluralRule }
-import /internal/number { Decimals, Precision, whole_numbers }
 import /internal/review { Problem }
-import ./sources { translation_of }
+import ./helpers { Sample, number_called, with_n, n_is, sent }
 
-// The language is given the tag "xx", so that it can be English too.
-fn load(language: Definition, template: Str, min: u8 = 0, max: u8 = 0, cap: Int = 0) -> Catalog {
-  precision = Precision { decimals: Decimals { min, max }, cap }
-  Catalog.load(Source {
-    fallback: "en",
-    languages: [english, Definition { ..language, tag: "xx" }],
-    messages: [
-      Message {
-        name: "m",
-        parameters: [Parameter { name: "n", kind: :number(precision) }],
-        template: copy `{n: one {a photo} other {{n} photos}}`.bytes,
-      },
-    ],
-    translations: [translation_of("m", "xx", template)],
-  })
-}
-
-fn Catalog.sent(self, n: Str) -> Text {
-  @format("m", "xx", [Argument { name: "n", value: :number(n) }]).text
-}
+const british = Definition { ..english, tag: "en-GB" }
+const photos = `{n: one {a photo} other {{n} photos}}`
 
 fn Catalog.mistakes(self) -> List<Text> {
   @problems().filter(problem => not problem.is_warning).map(problem => problem.explanation)
@@ -42,31 +22,34 @@ fn with_exact(written: Str) -> Text {
 
 test "an exact number that its decimals rule out isn't to be changed to another" {
   exact = each("1.000", "0.5")
-  catalog = load(german, with_exact(exact))
+  catalog = with_n(photos).translated(german, with_exact(exact))
   expect catalog.mistakes() == [
     "\"n\" is shown with no decimals, so the exact number {exact} never matches. "
       + "{plain_digits} {or_remove}",
   ]
-  expect catalog.sent("1") == "a photo"
+  expect sent(catalog, "de", n_is("1")) == "en: a photo"
 }
 
 test "a thousand is written in plain digits, and with three decimals =1.000 is one" {
-  catalog = load(german, with_exact("1000"))
+  catalog = with_n(photos).translated(german, with_exact("1000"))
   expect catalog.problems().is_empty()
-  expect catalog.sent("1000") == "tausend Fotos"
-  expect catalog.sent("1") == "ein Foto"
-  expect load(german, with_exact("1.000"), min: 3, max: 3).sent("1") == "tausend Fotos"
+  expect sent(catalog, "de", n_is("1000")) == "de: tausend Fotos"
+  expect sent(catalog, "de", n_is("1")) == "de: ein Foto"
+
+  precise = with_n(photos, min: 3, max: 3).translated(german, with_exact("1.000"))
+  expect sent(precise, "de", n_is("1")) == "de: tausend Fotos"
 }
 
 test "another spelling of the same value is offered" {
   for (language, exact, min, max, decimals, advice) in [
-    (english, "1", 1, 1, "1 decimal", "Write =1.0."),
+    (british, "1", 1, 1, "1 decimal", "Write =1.0."),
     (german, "1", 2, 2, "2 decimals", "Write =1.00."),
-    (english, "1.000", 0, 0, "no decimals", "Write =1."),
-    (english, "-1.50", 0, 2, "0 to 2 decimals, and no more than it needs", "Write =-1.5."),
+    (british, "1.000", 0, 0, "no decimals", "Write =1."),
+    (british, "-1.50", 0, 2, "0 to 2 decimals, and no more than it needs", "Write =-1.5."),
     (german, "1.50", 0, 2, "0 to 2 decimals, and no more than it needs", or_remove),
   ] {
-    expect load(language, with_exact(exact), u8(min), u8(max)).mistakes() == [
+    message = with_n(photos, min: u8(min), max: u8(max))
+    expect message.translated(language, with_exact(exact)).mistakes() == [
       "\"n\" is shown with {decimals}, so the exact number {exact} never matches. "
         + "{plain_digits} {advice}",
     ]
@@ -75,15 +58,18 @@ test "another spelling of the same value is offered" {
 
 test "a comma in an exact number is explained, unless what follows it is a form" {
   not_a_form = `"5" isn't a form for "n" in this language, which has "one" and "other".`
-  expect load(german, with_exact("1,5")).mistakes() == ["{not_a_form} {plain_digits}"]
-  expect load(german, `{n: 5 {fünf} one, other {{n}}}`).mistakes() == [not_a_form]
+  expect with_n(photos).translated(german, with_exact("1,5")).mistakes()
+    == ["{not_a_form} {plain_digits}"]
+  expect with_n(photos).translated(german, `{n: 5 {fünf} one, other {{n}}}`).mistakes()
+    == [not_a_form]
 
   five = Definition { ..german, plural_rules: [PluralRule { form: "5", condition: "n = 5" }] }
-  expect load(five, `{n: =1,5 {eins oder fünf} other {{n}}}`).sent("5") == "eins oder fünf"
+  catalog = with_n(photos).translated(five, `{n: =1,5 {eins oder fünf} other {{n}}}`)
+  expect sent(catalog, "de", n_is("5")) == "de: eins oder fünf"
 }
 
 test "so is a space" {
-  expect load(german, with_exact(each("1 000", "1\u{202f}000"))).mistakes()
+  expect with_n(photos).translated(german, with_exact(each("1 000", "1\u{202f}000"))).mistakes()
     == ["This exact number has a space in it. {plain_digits}"]
 }
 
@@ -96,17 +82,17 @@ fn offers(mistakes: [Text]) -> List<Text> {
 }
 
 test "however an exact number is spelled, only its own value is offered, and that works" {
-  language = each(english, german)
+  language = each(british, german)
   (min, max) = each((0, 0), (0, 2), (1, 1), (1, 2), (3, 3))
-  cap = each(0, 9)
+  message = with_n(photos, cap: each(0, 9), min: u8(min), max: u8(max))
   (whole, mark) = (each("0", "1", "-1", "9"), each(".", ",", " "))
   for digits in ["", "0", "000", "04", "5", "50", "996"] {
     exact: Text = if digits.is_empty() { whole } else { "{whole}{mark}{digits}" }
-    for offer in offers(load(language, with_exact(exact), u8(min), u8(max), cap).mistakes()) {
+    for offer in offers(message.translated(language, with_exact(exact)).mistakes()) {
       // With any other mark, there's no telling which value was meant.
       expect digits.is_empty() or (mark == "." and language.style.group_separator != ".")
       expect offer.to_float() == exact.to_float()
-      expect load(language, with_exact(offer), u8(min), u8(max), cap).problems().is_empty()
+      expect message.translated(language, with_exact(offer)).problems().is_empty()
     }
   }
 }
@@ -114,10 +100,12 @@ test "however an exact number is spelled, only its own value is offered, and tha
 const lacks_one = `The choice by "n" has no wording for "one". Add one {…}`
 
 test "a missing form's examples leave out the numbers that its choice words exactly" {
-  expect load(full_french, `{n: =1 {une photo} many, other {{n} photos}}`).mistakes()
-    == ["{lacks_one}, for numbers such as 0."]
-  expect load(russian, `{n: =1 {a} =21, few, many, other {{n}}}`, cap: 41).mistakes()
-    == ["{lacks_one}, for numbers such as 31, 41 and 41+."]
+  in_french = with_n(photos).translated(full_french, `{n: =1 {une photo} many, other {{n} photos}}`)
+  expect in_french.mistakes() == ["{lacks_one}, for numbers such as 0."]
+
+  in_russian =
+    with_n(photos, cap: 41).translated(russian, `{n: =1 {a} =21, few, many, other {{n}}}`)
+  expect in_russian.mistakes() == ["{lacks_one}, for numbers such as 31, 41 and 41+."]
 }
 
 test "if that leaves none, it gives none" {
@@ -125,7 +113,7 @@ test "if that leaves none, it gives none" {
     (german, `{n: =1 {ein Foto} other {{n} Fotos}}`),
     (full_french, `{n: =0 {aucune photo} =1 {une photo} many, other {{n} photos}}`),
   )
-  expect load(language, template).mistakes() == ["{lacks_one}."]
+  expect with_n(photos).translated(language, template).mistakes() == ["{lacks_one}."]
 }
 
 test "once the form is added, its examples are just the first numbers that are sent it" {
@@ -133,12 +121,13 @@ test "once the form is added, its examples are just the first numbers that are s
     each((german, "other"), (full_french, "many, other"), (russian, "few, many, other"))
   exacts = [each("", "=0 \{x}"), each("", "=1 \{x}"), each("", "=21 \{x}", "=21,")].join(" ")
   cap = each(21, 30, 60)
-  mistakes = load(language, "\{n: {exacts} {rest} \{x}}", cap: cap).mistakes()
+  mistakes = with_n(photos, cap).translated(language, "\{n: {exacts} {rest} \{x}}").mistakes()
 
-  mended = load(language, "\{n: one \{\{n}} {exacts} {rest} \{x}}", cap: cap)
-  sent = List.filled_by(cap + 2, n => mended.sent("{n}")).filter(text => text != "x")
-  expected = sent.filter(text => not text.ends_with("+")).first_items(4)
-    + sent.filter(text => text.ends_with("+"))
+  mended = with_n(photos, cap).translated(language, "\{n: one \{\{n}} {exacts} {rest} \{x}}")
+  numbers = List.filled_by(cap + 2, n => n_is("{n}"))
+  texts = numbers.map(n => mended.format("m", language.tag, n).text).filter(text => text != "x")
+  expected = texts.filter(text => not text.ends_with("+")).first_items(4)
+    + texts.filter(text => text.ends_with("+"))
   examples = mistakes[0].replace(",", "").words().filter(word => word[0].is_digit())
   expect mistakes.size == 1 and examples.map(word => word.trim_suffix(".") + "") == expected
 }
@@ -147,20 +136,13 @@ fn problems_showing(names: [Text], language: Definition) -> List<Problem> {
   parameters = [
     Parameter { name: "album", kind: :text },
     Parameter { name: "who", kind: :person },
-    Parameter { name: "n", kind: :number(whole_numbers) },
+    number_called("n"),
     Parameter { name: "g", kind: :group(2) },
   ]
 
   original = `{album} {who} {n} {g} {g.count}`
   template = `{g.count}` + names.map(name => " \{{name}}").join("")
-  catalog = Catalog.load(Source {
-    fallback: "en",
-    languages: [english, language],
-    messages: [Message { name: "m", parameters, template: copy original.bytes }],
-    translations: [translation_of("m", language.tag, template)],
-  })
-
-  copy catalog.problems()
+  copy Sample { original, parameters }.translated(language, template).problems()
 }
 
 test "a warning says to write a value that's left out just when the language can show it" {

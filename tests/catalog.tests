@@ -4,7 +4,7 @@
 import /phrasebook { Catalog, Source, Message, Parameter, Translation }
 import /internal/fixtures { english, zorvan, mimi, sample_arguments }
 import /internal/number { Decimals, Precision }
-import ./sources { translation_of }
+import ./helpers { translation_of }
 
 // The catalog has no language "xx", and no message "gone".
 type Tag = en | zv | mm | xx

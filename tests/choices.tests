@@ -5,7 +5,7 @@ import /internal/argument { Argument, Person }
 import /internal/fixtures { english, german, french, russian, mimi }
 import /internal/language { Definition }
 import /internal/number { Decimals, Precision }
-import ./sources { translation_of }
+import ./helpers { translation_of }
 
 const japanese = Definition { ..mimi, tag: "ja" }
 

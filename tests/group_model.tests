@@ -4,7 +4,7 @@
 import /phrasebook { Catalog, Source, Message, Parameter }
 import /internal/argument { Argument, Group, Person }
 import /internal/fixtures { english, zorvan }
-import ./sources { translation_of }
+import ./helpers { translation_of }
 
 table Name | max_names: Int {
   likers   | 3

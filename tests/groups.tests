@@ -5,7 +5,7 @@ import /internal/argument { Argument, BadArgument, Group, Person, Reason, Value 
 import /internal/fixtures { english, french, russian, mimi }
 import /internal/joiners { Joiners }
 import /internal/language { Definition, PluralRule }
-import ./sources { translation_of }
+import ./helpers { translation_of }
 
 const zed = Definition {
   ..mimi,

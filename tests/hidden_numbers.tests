@@ -5,7 +5,7 @@ import /internal/argument { Argument, Person }
 import /internal/fixtures { english, german, full_french, russian }
 import /internal/language { Definition }
 import /internal/number { Precision, whole_numbers }
-import ./sources { translation_of }
+import ./helpers { translation_of }
 
 const photos = `{n: one {a photo} other {{n} photos}}`
 

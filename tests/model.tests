@@ -4,7 +4,7 @@
 import /phrasebook { Catalog, Source, Message, Parameter }
 import /internal/fixtures { english, zorvan, parameters, sample_arguments }
 import /internal/number { Precision }
-import ./sources { translation_of }
+import ./helpers { translation_of }
 
 type Plural = part | lone | few | other
 type Gender = female | male | elder | neutral

@@ -4,7 +4,7 @@ import /phrasebook { Catalog, Source, Message, Parameter }
 import /internal/fixtures { english, zorvan, mimi, sample_arguments }
 import /internal/language { Definition, PluralRule }
 import /internal/number { Decimals, Precision }
-import ./sources { translation_of }
+import ./helpers { translation_of }
 
 fn load(
   fallback: Definition,
