@@ -1,37 +1,30 @@
 // A translation has to choose by whatever the original's words vary with.
 
-import /phrasebook { Catalog, Source, Message, Parameter }
+import /phrasebook { Catalog, Parameter }
 import /internal/argument { Argument, Person }
 import /internal/fixtures { english, german, french, russian, mimi }
 import /internal/language { Definition }
-import /internal/number { Decimals, Precision }
-import ./helpers { translation_of }
+import ./helpers { Sample, number_called, sent }
 
 const japanese = Definition { ..mimi, tag: "ja" }
 
-fn load(original: Str, language: Definition, translation: Str) -> Catalog {
+fn message(original: Str) -> Sample {
   parameters = [
     Parameter { name: "who", kind: :person },
     Parameter { name: "owner", kind: :person },
-    Parameter { name: "n", kind: :number(Precision { decimals: Decimals { min: 0, max: 0 } }) },
+    number_called("n"),
   ]
 
-  Catalog.load(Source {
-    fallback: "en",
-    languages: [english, language],
-    messages: [Message { name: "m", parameters, template: copy original.bytes }],
-    translations: [translation_of("m", language.tag, translation)],
-  })
+  Sample { original, parameters }
 }
 
 // `who` and `owner` are those people's genders.
-fn sent(catalog: Catalog, tag: Str, who: Str = "", owner: Str = "", n: Str = "5") -> Text {
-  formatted = catalog.format("m", tag, [
+fn values(who: Str = "", owner: Str = "", n: Str = "5") -> List<Argument> {
+  [
     Argument { name: "who", value: :person(Person { name: "Sam", gender: who }) },
     Argument { name: "owner", value: :person(Person { name: "Kim", gender: owner }) },
     Argument { name: "n", value: :number(n) },
-  ])
-  "{formatted.language}: {formatted.text}"
+  ]
 }
 
 // Gives each problem's kind, its language and the first value that it names.
@@ -45,9 +38,9 @@ fn summaries(catalog: Catalog) -> List<Text> {
 const added = `{who: female {She} male {He} neutral {They}} added a photo`
 
 test "a translation that says 'she' for everyone falls back" {
-  catalog = load(added, russian, "Она добавила фотографию")
-  expect sent(catalog, "ru") == "en: They added a photo"
-  expect sent(catalog, "ru", who: "male") == "en: He added a photo"
+  catalog = message(added).translated(russian, "Она добавила фотографию")
+  expect sent(catalog, "ru", values()) == "en: They added a photo"
+  expect sent(catalog, "ru", values(who: "male")) == "en: He added a photo"
   expect summaries(catalog) == ["mistake in ru: who"]
 }
 
@@ -56,83 +49,80 @@ test "one wording for all genders will do, and a language with none needs no cho
     (french, `{who: female, male, neutral {Photo ajoutée}}`, "fr: Photo ajoutée"),
     (japanese, "写真が追加されました", "ja: 写真が追加されました"),
   )
-  catalog = load(added, language, translation)
+  catalog = message(added).translated(language, translation)
   expect catalog.problems().is_empty()
-  expect sent(catalog, language.tag, who: each("female", "male", "")) == expected
+  expect sent(catalog, language.tag, values(who: each("female", "male", ""))) == expected
 }
 
 test "a choice by one person doesn't do for another" {
-  catalog = load(
-    `{who: female {She} male {He} neutral {They}} liked `
-      + `{owner: female {her} male {his} neutral {their}} photo`,
-    russian,
-    `{who: female {Ей} male {Ему} neutral {Кому-то}} нравится её фото`,
-  )
-  expect sent(catalog, "ru", who: "female", owner: "male") == "en: She liked his photo"
+  original = `{who: female {She} male {He} neutral {They}} liked `
+    + `{owner: female {her} male {his} neutral {their}} photo`
+  translation = `{who: female {Ей} male {Ему} neutral {Кому-то}} нравится её фото`
+  catalog = message(original).translated(russian, translation)
+  expect sent(catalog, "ru", values(who: "female", owner: "male")) == "en: She liked his photo"
   expect summaries(catalog) == ["mistake in ru: owner"]
 }
 
 test "a choice that only some readers reach is enough" {
-  catalog = load(
-    `{n: =0 {Nothing new} one, other {{who: female {She} male {He} neutral {They}} wrote}}`,
-    russian,
-    `{n: =0 {Ничего нового} one, few, many, other `
-      + `{{who: female {Она написала} male {Он написал} neutral {Вам написали}}}}`,
-  )
+  original = `{n: =0 {Nothing new} one, other {{who: female {She} male {He} neutral {They}} wrote}}`
+  translation = `{n: =0 {Ничего нового} one, few, many, other `
+    + `{{who: female {Она написала} male {Он написал} neutral {Вам написали}}}}`
+  catalog = message(original).translated(russian, translation)
   expect catalog.problems().is_empty()
-  expect sent(catalog, "ru", n: "0") == "ru: Ничего нового"
-  expect sent(catalog, "ru", n: "2") == "ru: Вам написали"
+  expect sent(catalog, "ru", values(n: "0")) == "ru: Ничего нового"
+  expect sent(catalog, "ru", values(n: "2")) == "ru: Вам написали"
 }
 
 test "an original that only shows a person asks for no choice" {
-  catalog = load(`{who} added a photo`, french, `{who} a ajouté une photo`)
+  catalog = message(`{who} added a photo`).translated(french, `{who} a ajouté une photo`)
   expect catalog.problems().is_empty()
-  expect sent(catalog, "fr") == "fr: Sam a ajouté une photo"
+  expect sent(catalog, "fr", values()) == "fr: Sam a ajouté une photo"
 }
 
 const new_messages = `You have {n: one {a new message} other {new messages}}`
 const photos = `{n} {n: one {photo} other {photos}}`
 
 test "a translation with one number's wording for all falls back" {
-  catalog = load(new_messages, russian, "У вас новое сообщение")
-  expect sent(catalog, "ru", n: "5") == "en: You have new messages"
+  catalog = message(new_messages).translated(russian, "У вас новое сообщение")
+  expect sent(catalog, "ru", values(n: "5")) == "en: You have new messages"
   expect summaries(catalog) == ["mistake in ru: n"]
 }
 
 test "a language with only 'other' needs no choice by a number" {
-  catalog = load(new_messages, japanese, "新着メッセージがあります")
+  catalog = message(new_messages).translated(japanese, "新着メッセージがあります")
   expect catalog.problems().is_empty()
-  expect sent(catalog, "ja") == "ja: 新着メッセージがあります"
+  expect sent(catalog, "ja", values()) == "ja: 新着メッセージがあります"
 }
 
 test "an original that only words 0 specially asks for no choice" {
-  catalog = load(`{n: =0 {No mail} one, other {You have mail}}`, russian, "Проверьте почту")
+  catalog =
+    message(`{n: =0 {No mail} one, other {You have mail}}`).translated(russian, "Проверьте почту")
   expect catalog.problems().is_empty()
-  expect sent(catalog, "ru") == "ru: Проверьте почту"
+  expect sent(catalog, "ru", values()) == "ru: Проверьте почту"
 }
 
 const floor = `{n: =-1 {Basement} one, other {Floor {n}}}`
 
 test "nor does one that only words -1 specially" {
-  catalog = load(floor, german, `Etage {n}`)
+  catalog = message(floor).translated(german, `Etage {n}`)
   expect catalog.problems().is_empty()
-  expect sent(catalog, "de", n: "3") == "de: Etage 3"
+  expect sent(catalog, "de", values(n: "3")) == "de: Etage 3"
 }
 
 test "so its other wordings may show the number with no choice" {
   original = "\{who: female \{{floor}} male, neutral \{Floor \{n}}}"
-  catalog = load(original, japanese, `{n}階`)
-  expect sent(catalog, "en", who: "female", n: "-1") == "en: Basement"
+  catalog = message(original).translated(japanese, `{n}階`)
+  expect sent(catalog, "en", values(who: "female", n: "-1")) == "en: Basement"
 }
 
 test "leaving out a number as well as its choice is a mistake, and not just a warning" {
-  catalog = load(photos, russian, "Новые фото")
-  expect sent(catalog, "ru", n: "5") == "en: 5 photos"
+  catalog = message(photos).translated(russian, "Новые фото")
+  expect sent(catalog, "ru", values(n: "5")) == "en: 5 photos"
   expect summaries(catalog) == ["mistake in ru: n"]
 }
 
 test "a number that's shown with no choice gets just one problem" {
-  catalog = load(photos, russian, `{n} фото`)
+  catalog = message(photos).translated(russian, `{n} фото`)
   expect summaries(catalog) == ["mistake in ru: n"]
   expect catalog.problems()[0].explanation.starts_with(`The words around "n" depend on the number`)
 }
@@ -140,7 +130,7 @@ test "a number that's shown with no choice gets just one problem" {
 test "separate wordings ask for a choice even if only -1 reaches them, or no number does" {
   outer = each("=1 \{a} one, other", "one \{a} other")
   original = "\{n: {outer} " + `{{n: other {b} one {{who: female, male {c} neutral {d}}}}}}`
-  catalog = load(original, russian, `{n: one, few, many, other {Она}}`)
+  catalog = message(original).translated(russian, `{n: one, few, many, other {Она}}`)
   expect summaries(catalog) == ["mistake in ru: who"]
 }
 
@@ -197,12 +187,12 @@ fn words_vary(subject: Subject, catalog: Catalog) -> Bool {
     for owner in ["female", "male", ""] {
       for n in ["1", "-1", "5"] {
         changed = match subject {
-          :who => sent(catalog, "en", "", owner, n)
-          :owner => sent(catalog, "en", who, "", n)
-          :n => sent(catalog, "en", who, owner, "5")
+          :who => sent(catalog, "en", values("", owner, n))
+          :owner => sent(catalog, "en", values(who, "", n))
+          :n => sent(catalog, "en", values(who, owner, "5"))
         }
 
-        if sent(catalog, "en", who, owner, n) != changed { return true }
+        if sent(catalog, "en", values(who, owner, n)) != changed { return true }
       }
     }
   }
@@ -220,7 +210,7 @@ test "a translation is sent just when it chooses by all that the original words 
     Definition { ..russian, genders: [] },
     Definition { ..japanese, genders: ["female"] },
   )
-  catalog = load(written(original, english), language, written(translation, language))
+  catalog = message(written(original, english)).translated(language, written(translation, language))
   for subject in Subject.all {
     if words_vary(subject, catalog) { expect has_separate_wordings(subject, original) }
   }
@@ -234,8 +224,8 @@ test "a translation is sent just when it chooses by all that the original words 
   mistakes = summaries(catalog).filter(summary => summary.starts_with("mistake"))
   expect mistakes == missing.map(subject => "mistake in {language.tag}: {subject.name}")
   if missing.is_empty() {
-    expect sent(catalog, language.tag).starts_with(language.tag)
+    expect sent(catalog, language.tag, values()).starts_with(language.tag)
   } else {
-    expect sent(catalog, language.tag) == sent(catalog, "en")
+    expect sent(catalog, language.tag, values()) == sent(catalog, "en", values())
   }
 }

@@ -1,10 +1,10 @@
 // Compares the library with a plain model, on generated templates that have two groups. The model
 // knows only Zorvan, and calls none of the library.
 
-import /phrasebook { Catalog, Source, Message, Parameter }
+import /phrasebook { Parameter }
 import /internal/argument { Argument, Group, Person }
-import /internal/fixtures { english, zorvan }
-import ./helpers { translation_of }
+import /internal/fixtures { zorvan }
+import ./helpers { Sample }
 
 table Name | max_names: Int {
   likers   | 3
@@ -163,12 +163,7 @@ fn compare(pieces: [Piece], likers: Crowd, hosts: Crowd) {
   choices = Name.all.map(group => "\{{group.name}.count: part, lone, few, other \{}}")
   template = ">{choices.join("")}{written(pieces)}"
   parameters = Name.all.map(group => Parameter { name: group.name, kind: :group(group.max_names) })
-  catalog = Catalog.load(Source {
-    fallback: "en",
-    languages: [english, zorvan],
-    messages: [Message { name: "m", parameters, template: copy "fallback".bytes }],
-    translations: [translation_of("m", "zv", template)],
-  })
+  catalog = Sample { original: "fallback", parameters }.translated(zorvan, template)
 
   is_refused =
     risks_zero(pieces) or Name.all.any(group => ways(group, pieces).has(Way { has_names: true }))

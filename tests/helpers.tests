@@ -1,7 +1,7 @@
 // Helpers for the tests that load a whole catalog.
 
 import /phrasebook { Catalog, Source, Message, Parameter, Translation }
-import /internal/argument { Argument }
+import /internal/argument { Argument, Group, Person }
 import /internal/fixtures { english }
 import /internal/language { Definition }
 import /internal/number { Decimals, Precision }
@@ -41,6 +41,21 @@ pub fn with_n(original: Str, cap: Int = 0, min: u8 = 0, max: u8 = 0) -> Sample {
 }
 
 pub fn n_is(digits: Str) -> List<Argument> { [Argument { name: "n", value: :number(digits) }] }
+
+// A message whose only value is the group "likers".
+pub fn with_likers(original: Str, max_names: Int = 2) -> Sample {
+  Sample { original, parameters: [Parameter { name: "likers", kind: :group(max_names) }] }
+}
+
+// Each word of `people` is a name, which may have a slash and a gender after it.
+pub fn likers_are(people: Str, size: Int? = none) -> List<Argument> {
+  given = people.words().map(word => {
+    (name, gender) = word.cut('/')
+    Person { name, gender: gender else "" }
+  })
+
+  [Argument { name: "likers", value: :group(Group { people: given, size }) }]
+}
 
 // Returns what a reader of `tag` gets, after the tag of the language that it's in.
 pub fn sent(catalog: Catalog, tag: Str, arguments: [Argument]) -> Text {

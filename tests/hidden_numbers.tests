@@ -1,27 +1,12 @@
 // The warning about a wording that stands for several numbers, and doesn't show which.
 
-import /phrasebook { Catalog, Source, Message, Parameter }
+import /phrasebook { Catalog, Parameter }
 import /internal/argument { Argument, Person }
 import /internal/fixtures { english, german, full_french, russian }
 import /internal/language { Definition }
-import /internal/number { Precision, whole_numbers }
-import ./helpers { translation_of }
+import ./helpers { Sample, number_called, with_n, n_is, sent }
 
 const photos = `{n: one {a photo} other {{n} photos}}`
-
-fn load(language: Definition, template: Str, cap: Int = 0) -> Catalog {
-  parameters = [Parameter { name: "n", kind: :number(Precision { ..whole_numbers, cap }) }]
-  Catalog.load(Source {
-    fallback: "en",
-    languages: [english, language],
-    messages: [Message { name: "m", parameters, template: copy photos.bytes }],
-    translations: [translation_of("m", language.tag, template)],
-  })
-}
-
-fn Catalog.sent(self, tag: Str, n: Str) -> Text {
-  @format("m", tag, [Argument { name: "n", value: :number(n) }]).text
-}
 
 // Gives each warning's column and the numbers that it names. There may be no other problems.
 fn Catalog.warnings(self) -> List<(Int, Text)> {
@@ -35,18 +20,19 @@ fn Catalog.warnings(self) -> List<(Int, Text)> {
 }
 
 test "a wording that has a form is used for its exact numbers too" {
-  catalog = load(full_french, `{n: =1, one {une photo} many, other {{n} photos}}`)
+  in_french = `{n: =1, one {une photo} many, other {{n} photos}}`
+  catalog = with_n(photos).translated(full_french, in_french)
   expect catalog.warnings() == [(5, "0 and 1")]
-  expect catalog.sent("fr", "1") == "une photo"
+  expect sent(catalog, "fr", n_is("1")) == "fr: une photo"
 
   in_russian = `{n: =1, one {одна фотография} few {{n} фотографии} many, other {{n} фотографий}}`
-  expect load(russian, in_russian, cap: 30).warnings() == [(5, "1 and 21")]
+  expect with_n(photos, cap: 30).translated(russian, in_russian).warnings() == [(5, "1 and 21")]
 }
 
 test "even for one that has another form, or that wouldn't otherwise be tried" {
   exact = each("0", "777", "-1")
-  expect load(german, "\{n: ={exact}, one \{ein Foto} other \{\{n} Fotos}}").warnings()
-    == [(5, "{exact} and 1")]
+  template = "\{n: ={exact}, one \{ein Foto} other \{\{n} Fotos}}"
+  expect with_n(photos).translated(german, template).warnings() == [(5, "{exact} and 1")]
 }
 
 test "it's left alone if that's still one number, or it's only for exact numbers" {
@@ -55,24 +41,23 @@ test "it's left alone if that's still one number, or it's only for exact numbers
     (german, `{n: =1, one {ein Foto} other {{n} Fotos}}`),
     (german, `{n: =2, =3 {ein paar Fotos} one {ein Foto} other {{n} Fotos}}`),
   )
-  expect load(language, template).problems().is_empty()
+  expect with_n(photos).translated(language, template).problems().is_empty()
 }
 
 test "a number that another choice shows isn't hidden" {
-  catalog = load(
-    russian,
-    `{n: one, few, many, other {{n} фото}}{n: one {!} few, many, other { (всего {n})}}`,
-  )
+  template = `{n: one, few, many, other {{n} фото}}{n: one {!} few, many, other { (всего {n})}}`
+  catalog = with_n(photos).translated(russian, template)
   expect catalog.problems().is_empty()
-  expect catalog.sent("ru", "21") == "21 фото!"
+  expect sent(catalog, "ru", n_is("21")) == "ru: 21 фото!"
 }
 
 test "a number that an outer choice keeps from a wording doesn't count" {
   inner = `{n: one {une photo} many, other {{n} photos}}`
-  expect load(full_french, "\{n: =0 \{aucune photo} one, many, other \{{inner}}}")
-    .problems()
-    .is_empty()
-  expect load(full_french, "\{n: one, many, other \{{inner}}}").warnings() == [(27, "0 and 1")]
+  without_zero = "\{n: =0 \{aucune photo} one, many, other \{{inner}}}"
+  expect with_n(photos).translated(full_french, without_zero).problems().is_empty()
+
+  with_zero = "\{n: one, many, other \{{inner}}}"
+  expect with_n(photos).translated(full_french, with_zero).warnings() == [(27, "0 and 1")]
 }
 
 // The rest of this file judges the warnings by what readers are sent, on generated templates.
@@ -171,14 +156,8 @@ fn compare(pieces: [Piece], language: Definition, cap: Int) {
   // With this start, nothing is refused for being blank or for having no choice.
   var draft = Draft { text: "-\{n: {forms.join(", ")} \{}}" }
   _ = draft.write(pieces, forms)
-  parameters = people.map(name => Parameter { name, kind: :person })
-    + [Parameter { name: "n", kind: :number(Precision { ..whole_numbers, cap }) }]
-  catalog = Catalog.load(Source {
-    fallback: language.tag,
-    languages: [language],
-    messages: [Message { name: "m", parameters, template: copy draft.text.bytes }],
-    translations: [],
-  })
+  parameters = people.map(name => Parameter { name, kind: :person }) + [number_called("n", cap)]
+  catalog = Sample { original: draft.text, parameters, fallback: language }.load()
 
   var hidden = Map<Int, Set<Text>>()
   for n in -1..=cap + 1 {

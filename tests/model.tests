@@ -1,10 +1,10 @@
 // Compares the whole library with a plain model, on generated templates and values. The model knows
 // only Zorvan, uses integer arithmetic, and calls none of the library.
 
-import /phrasebook { Catalog, Source, Message, Parameter }
-import /internal/fixtures { english, zorvan, parameters, sample_arguments }
+import /phrasebook { Parameter }
+import /internal/fixtures { zorvan, parameters, sample_arguments }
 import /internal/number { Precision }
-import ./helpers { translation_of }
+import ./helpers { Sample }
 
 type Plural = part | lone | few | other
 type Gender = female | male | elder | neutral
@@ -126,13 +126,7 @@ test "a translation is sent as the model says, or falls back if it lacks a form"
   })
 
   template = ">{written(pieces)}"
-  catalog = Catalog.load(Source {
-    fallback: "en",
-    languages: [english, zorvan],
-    messages: [Message { name: "m", parameters: values, template: copy "fallback".bytes }],
-    translations: [translation_of("m", "zv", template)],
-  })
-
+  catalog = Sample { original: "fallback", parameters: values }.translated(zorvan, template)
   sent = catalog.format("m", "zv", sample_arguments(name, gender?.name else "unknown", km: km))
 
   expect catalog.problems().is_empty() != lacks_a_form(pieces)

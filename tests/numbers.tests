@@ -1,33 +1,14 @@
 // Judges the checks on loading by what readers are sent, however a template is written.
 
-import /phrasebook { Catalog, Source, Message, Parameter }
+import /phrasebook { Catalog, Parameter }
 import /internal/fixtures { english, zorvan, mimi, sample_arguments }
 import /internal/language { Definition, PluralRule }
-import /internal/number { Decimals, Precision }
-import ./helpers { translation_of }
+import /internal/number { Decimals }
+import ./helpers { Sample, number_called, sent }
 
-fn load(
-  fallback: Definition,
-  decimals: Decimals,
-  template: Str,
-  in_zorvan: [Text] = [],
-  cap: Int = 0,
-) -> Catalog {
-  parameters = [
-    Parameter { name: "who", kind: :person },
-    Parameter { name: "n", kind: :number(Precision { decimals, cap }) },
-  ]
-
-  Catalog.load(Source {
-    fallback: fallback.tag,
-    languages: [fallback, zorvan],
-    messages: [Message { name: "m", parameters, template: copy template.bytes }],
-    translations: in_zorvan.map(text => { translation_of("m", "zv", text) }),
-  })
-}
-
-fn text_for(catalog: Catalog, n: Str, gender: Str = "") -> Text {
-  catalog.format("m", "", sample_arguments(gender: gender, n: n)).text
+fn message(fallback: Definition, decimals: Decimals, original: Str, cap: Int = 0) -> Sample {
+  n = number_called("n", cap, decimals.min, decimals.max)
+  Sample { original, parameters: [Parameter { name: "who", kind: :person }, n], fallback }
 }
 
 // Labels that are given the same words share a wording.
@@ -58,9 +39,11 @@ test "if the original's words for 1 aren't those for 5, a bare number isn't sent
   original =
     each(choice, "\{who: neutral{if has_one { ", female, male" } else { "" }} \{{choice}}}")
 
-  catalog = load(fallback, Decimals { min: places, max: places }, original, [`{n} pikov`])
+  catalog = message(fallback, Decimals { min: places, max: places }, original)
+    .translated(zorvan, `{n} pikov`)
   is_sent = catalog.format("m", "zv", sample_arguments()).language == "zv"
-  if text_for(catalog, "1") != text_for(catalog, "5") {
+  (one, five) = (sample_arguments(gender: "", n: "1"), sample_arguments(gender: "", n: "5"))
+  if sent(catalog, "", one) != sent(catalog, "", five) {
     expect not is_sent
   } else if not has_one or layout.one == layout.other {
     // Special words for 0 or 7 ask nothing of translators.
@@ -73,7 +56,8 @@ test "special words for an exact number ask for a choice just when that number i
   places = u8(exact.cut('.').1?.size else 0)
   original = "\{n: ={exact} \{special} one, other \{\{n}}}"
 
-  catalog = load(english, Decimals { min: places, max: places }, original, [`{n} pikov`])
+  catalog = message(english, Decimals { min: places, max: places }, original)
+    .translated(zorvan, `{n} pikov`)
   is_sent = catalog.format("m", "zv", sample_arguments()).language == "zv"
   expect is_sent == (exact.to_float() != 1.0)
 }
@@ -96,10 +80,11 @@ const conditions: List<Text> = [
 
 // Returns the numbers that get the form "one", as they're displayed.
 fn singular_numbers(language: Definition, decimals: Decimals, cap: Int = 0) -> List<Text> {
-  catalog = load(language, decimals, `{n: one {{n}} other {-}}`, cap: cap)
+  catalog = message(language, decimals, `{n: one {{n}} other {-}}`, cap: cap).load()
   hundredths = List.filled_by(300, n => "{n / 100}.{(n % 100).zero_pad(2)}")
   given = List.filled_by(700, n => "{n}") + List.filled_by(9, n => "{n}001") + hundredths
-  Set.of(given.map(n => text_for(catalog, n)).filter(text => text != "-")).keys()
+  texts = given.map(n => catalog.format("m", "", sample_arguments(gender: "", n: n)).text)
+  Set.of(texts.filter(text => text != "-")).keys()
 }
 
 test "there's a warning just when two numbers would get the same words, and neither is shown" {
@@ -117,7 +102,8 @@ test "there's a warning just when two numbers would get the same words, and neit
       (`{who: female, male {{n} mile} neutral {mile {n}}}`, false),
       (`{n: one {{n} mile} other {{n} miles}}`, false),
     ] {
-      catalog = load(language, decimals, "\{n: {exacts} one \{{wording}} other \{\{n} miles}}")
+      catalog =
+        message(language, decimals, "\{n: {exacts} one \{{wording}} other \{\{n} miles}}").load()
       expect catalog.problems().size == if hides and numbers.size - taken > 1 { 1 } else { 0 }
     }
   }
@@ -131,7 +117,7 @@ test "under a cap, there's a warning just when a wording that hides the number i
   cap = each(2, 20, 21, 101)
   shown = singular_numbers(language, decimals, cap)
 
-  catalog = load(language, decimals, `{n: one {a mile} other {{n} miles}}`, cap: cap)
+  catalog = message(language, decimals, `{n: one {a mile} other {{n} miles}}`, cap: cap).load()
   expect catalog.problems().size == if shown.size > 1 or shown.has("{cap}+") { 1 } else { 0 }
 
   // Each of its examples is something that a reader can be shown.
