@@ -1,8 +1,7 @@
 // Messages that show a big number as "99+".
 
 import /internal/argument { Argument, BadArgument }
-import /internal/fixtures { english, german, russian }
-import /internal/language { Definition, PluralRule }
+import /internal/fixtures { german, russian }
 import /phrasebook { Parameter }
 import ./helpers { Sample, number_called, with_n, n_is, sent, explanations, refusal }
 
@@ -135,26 +134,4 @@ test "a missing form's examples are numbers that a reader can be shown, if it ha
         + "Add {form} \{…}, for numbers such as {examples}.",
     ]
   }
-}
-
-fn hides(numbers: Str) -> Text {
-  "warning at 5: This wording is used for {numbers}, but doesn't show the number. "
-    + "To show it, write \{n}."
-}
-
-test "no warning rests on a number that's above the cap" {
-  template = `{n: one {a photo} few, many, other {{n} photos}}`
-  expect with_n(photos, cap: 20).translated(russian, template).problems().is_empty()
-  expect explanations(with_n(photos, cap: 25).translated(russian, template)) == [hides("1 and 21")]
-}
-
-test "a wording that hides the number is pointed out if the numbers above the cap get it" {
-  // Without a cap, no number with a decimal would get "one".
-  template = `{n: one {a photo} few, many, other {{n} photos}}`
-  expect explanations(with_n(photos, cap: 21, min: 1, max: 1).translated(russian, template))
-    == [hides("21+")]
-
-  dual = Definition { ..english, plural_rules: [PluralRule { form: "two", condition: "n = 2" }] }
-  pair = with_n(`{n: two {a pair of socks} other {{n} socks}}`, cap: 2)
-  expect explanations(Sample { ..pair, fallback: dual }.load()) == [hides("2 and 2+")]
 }

@@ -2,17 +2,18 @@
 
 import /phrasebook { Catalog, Parameter }
 import /internal/argument { Argument, Person }
-import /internal/fixtures { english, german, french, russian, mimi }
+import /internal/fixtures { english, german, french, russian, zorvan, mimi }
 import /internal/language { Definition }
 import ./helpers { Sample, number_called, sent }
 
 const japanese = Definition { ..mimi, tag: "ja" }
 
-fn message(original: Str) -> Sample {
+// `places` is how many decimals "n" is shown with.
+fn message(original: Str, places: u8 = 0) -> Sample {
   parameters = [
     Parameter { name: "who", kind: :person },
     Parameter { name: "owner", kind: :person },
-    number_called("n"),
+    number_called("n", min: places, max: places),
   ]
 
   Sample { original, parameters }
@@ -132,6 +133,54 @@ test "separate wordings ask for a choice even if only -1 reaches them, or no num
   original = "\{n: {outer} " + `{{n: other {b} one {{who: female, male {c} neutral {d}}}}}}`
   catalog = message(original).translated(russian, `{n: one, few, many, other {Она}}`)
   expect summaries(catalog) == ["mistake in ru: who"]
+}
+
+// Labels that are given the same words share a wording.
+type Words = a | b | c
+type Layout { zero: Words?, exactly_one: Words?, seven: Words?, one: Words, other: Words }
+
+fn Layout.written(self, has_one: Bool, point: Str) -> Text {
+  labels: List<(Text, Words?)> = [
+    ("=0{point}", @zero),
+    ("=1{point}", @exactly_one),
+    ("=7{point}", @seven),
+    ("one", if has_one { @one } else { none }),
+    ("other", @other),
+  ]
+
+  wordings = Words.all.filter_map(words => {
+    sharing = labels.filter(label => label.1 == words).map(label => label.0)
+    if sharing.is_empty() { none } else { "{sharing.join(", ")} \{{words.name}}" }
+  })
+
+  "\{n: {wordings.join(" ")}}"
+}
+
+test "if the original's words for 1 aren't those for 5, a bare number isn't sent" (layout: Layout) {
+  (fallback, has_one) = each((english, true), (mimi, false))
+  (places, point) = each((u8(0), ""), (u8(1), ".0"))
+  choice = layout.written(has_one, point)
+  original =
+    each(choice, "\{who: neutral{if has_one { ", female, male" } else { "" }} \{{choice}}}")
+
+  catalog = Sample { ..message(original, places), fallback }.translated(zorvan, `{n} pikov`)
+  is_sent = sent(catalog, "zv", values()).starts_with("zv:")
+  if sent(catalog, "", values(n: "1")) != sent(catalog, "", values(n: "5")) {
+    expect not is_sent
+  } else if not has_one or layout.one == layout.other {
+    // Special words for 0 or 7 ask nothing of translators.
+    expect is_sent
+  }
+}
+
+test "special words for an exact number ask for a choice just when that number is 1" {
+  exact = each("", "-") + each("0", "1", "2", "10", "11", "21") + each("", ".0", ".00", ".1", ".01")
+  places = u8(exact.cut('.').1?.size else 0)
+  original = "\{n: ={exact} \{special} one, other \{\{n}}}"
+
+  catalog = message(original, places).translated(zorvan, `{n} pikov`)
+  is_sent = sent(catalog, "zv", values()).starts_with("zv:")
+  expect is_sent == (exact.to_float() != 1.0)
 }
 
 type Subject = who | owner | n

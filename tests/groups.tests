@@ -252,51 +252,6 @@ test "only a choice by 'others' that sets 0 apart keeps it from being shown as 0
   expect refusal(with_likers(safe).source()).is_empty()
 }
 
-const someone = `{likers.count: one {Someone likes it} other {{likers.count} people like it}}`
-
-test "a form that means 0 and 1 hides no size" {
-  translation = `{likers.count: one {Une personne aime} other {{likers.count} personnes aiment}}`
-  catalog = with_likers(someone).translated(french, translation)
-  expect catalog.problems().is_empty()
-}
-
-test "a form that means several sizes does, and 0 isn't given as one of them" {
-  translation = `{likers.count: many {много} one, few, other {{likers.count}}}`
-  catalog = with_likers(someone).translated(russian, translation)
-  expect explanations(catalog) == [
-    `warning at 16: This wording is used for 5, 6, 7 and 8, but doesn't show the number. `
-      + `To show it, write {likers.count}.`,
-  ]
-}
-
-test "nor is an exact number that no group can have" {
-  template = each(
-    `{likers.count: =0, =-1, one {Une personne} other {{likers.count}}}`,
-    `{likers.others: =0 {-} =-1, one {Une personne} other {{likers.others}}}`,
-  )
-  expect with_likers("Liked").translated(french, template).problems().is_empty()
-}
-
-test "0 does count as a number of others" {
-  translation =
-    `{likers.others: one {-} other {{likers.others: =0 {-} one, other {{likers.others}}}}}`
-  catalog = with_likers("Liked").translated(french, translation)
-  expect explanations(catalog).map(text => text.contains("is used for 0 and 1,")) == [true]
-}
-
-test "no warning comes from a wording that's only for a size of 0" {
-  rules = [PluralRule { form: "zero", condition: "n = 0" }] + english.plural_rules
-  fallback = Definition { ..english, plural_rules: rules }
-  (only_zero, rest) =
-    each(("=0", "zero, one, other"), ("zero", "one, other"), ("=0, zero", "one, other"))
-
-  // Otherwise the original would be warned that it hides the size, and the French that it never
-  // shows it.
-  original = "\{likers.count: {only_zero} \{\{likers.count} likes} {rest} \{Liked}}"
-  message = Sample { ..with_likers(original), fallback }
-  expect message.translated(french, `{likers.count: one, other {Aimée}}`).problems().is_empty()
-}
-
 test "a verb that would be singular for 21 people is warned of, and still sent" {
   translation = in_russian.replace("=1", "one").replace("one, few, many, other", "few, many, other")
   catalog = with_likers(likes).translated(russian, translation)
