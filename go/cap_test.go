@@ -11,7 +11,7 @@ import (
 func capSource(n Parameter) Source {
 	source := testSource()
 	n.Name = "n"
-	source.Messages = []Message{{"m", []Parameter{n}, "{n}"}}
+	source.Messages = []Message{{Name: "m", Parameters: []Parameter{n}, Template: "{n}"}}
 	return source
 }
 

@@ -36,9 +36,12 @@ func testSource(translations ...Translation) Source {
 			Parameters: []Parameter{{Name: "far", Kind: NumberKind, MaxDecimals: 2}},
 			Template:   "{far} {far: one {mile} other {miles}}",
 		}, {
-			Name:       "rated",
-			Parameters: []Parameter{{"album", TextKind, 0, 0, 0, 0}, {"stars", NumberKind, 1, 1, 0, 0}},
-			Template:   "{album}: {stars} {stars: one {star} other {stars}}",
+			Name: "rated",
+			Parameters: []Parameter{
+				{Name: "album", Kind: TextKind},
+				{Name: "stars", Kind: NumberKind, MinDecimals: 1, MaxDecimals: 1},
+			},
+			Template: "{album}: {stars} {stars: one {star} other {stars}}",
 		}},
 		Translations: translations,
 	}
@@ -113,7 +116,11 @@ func withMarks(decimal, group, minus string) Source {
 	return Source{
 		Fallback:  "zv",
 		Languages: []Language{language},
-		Messages:  []Message{{"number", []Parameter{{"n", NumberKind, 0, 1, 0, 0}}, "{n}"}},
+		Messages: []Message{{
+			Name:       "number",
+			Parameters: []Parameter{{Name: "n", Kind: NumberKind, MaxDecimals: 1}},
+			Template:   "{n}",
+		}},
 	}
 }
 

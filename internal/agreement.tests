@@ -43,7 +43,7 @@ test "forms under one gender don't excuse another" {
   expect mistakes(english, source, original: "").map(mistake => mistake.at) == [66]
 }
 
-test "the choice can be anywhere that every reader passes" {
+test "a shown number's choice can be anywhere that every reader passes" {
   source = each(
     `{n: one, other {Photos}}: {n}`,
     `{n} {who: female, male {{n: one {a} other {b}}} neutral {{n: one {c} other {d}}}}`,

@@ -8,7 +8,7 @@ fn warnings(definition: Definition, source: Str, original: Str = "") -> List<Tex
   found.map(warning => "{warning.at}: {warning.explanation}")
 }
 
-test "a value that the original shows is missed" {
+test "a translation that never shows one of the original's values is warned of" {
   expect warnings(english, `{who} {n: one, other {# photos}}`, original: `{who}: {n}`)
     == [`0: The original shows "n", but this never does. To show it, write {n}.`]
 }

@@ -40,7 +40,7 @@ test "a thousand is written in plain digits, and with three decimals =1.000 is o
   expect sent(precise, "de", n_is("1")) == "de: tausend Fotos"
 }
 
-test "another spelling of the same value is offered" {
+test "an exact number with the wrong decimals is offered another spelling of its value" {
   for (language, exact, min, max, decimals, advice) in [
     (british, "1", 1, 1, "1 decimal", "Write =1.0."),
     (german, "1", 2, 2, "2 decimals", "Write =1.00."),
@@ -68,7 +68,7 @@ test "a comma in an exact number is explained, unless what follows it is a form"
   expect sent(catalog, "de", n_is("5")) == "de: eins oder fünf"
 }
 
-test "so is a space" {
+test "a space in an exact number is explained" {
   expect with_n(photos).translated(german, with_exact(each("1 000", "1\u{202f}000"))).mistakes()
     == ["This exact number has a space in it. {plain_digits}"]
 }
@@ -108,7 +108,7 @@ test "a missing form's examples leave out the numbers that its choice words exac
   expect in_russian.mistakes() == ["{lacks_one}, for numbers such as 31, 41 and 41+."]
 }
 
-test "if that leaves none, it gives none" {
+test "a missing form has no examples if its choice words all of its numbers exactly" {
   (language, template) = each(
     (german, `{n: =1 {ein Foto} other {{n} Fotos}}`),
     (full_french, `{n: =0 {aucune photo} =1 {une photo} many, other {{n} photos}}`),
@@ -116,7 +116,7 @@ test "if that leaves none, it gives none" {
   expect with_n(photos).translated(language, template).mistakes() == ["{lacks_one}."]
 }
 
-test "once the form is added, its examples are just the first numbers that are sent it" {
+test "a missing form's examples are the first numbers that are sent it once it's added" {
   (language, rest) =
     each((german, "other"), (full_french, "many, other"), (russian, "few, many, other"))
   exacts = [each("", "=0 \{x}"), each("", "=1 \{x}"), each("", "=21 \{x}", "=21,")].join(" ")

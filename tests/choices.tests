@@ -104,13 +104,13 @@ test "an original that only words 0 specially asks for no choice" {
 
 const floor = `{n: =-1 {Basement} one, other {Floor {n}}}`
 
-test "nor does one that only words -1 specially" {
+test "an original that only words -1 specially asks for no choice" {
   catalog = message(floor).translated(german, `Etage {n}`)
   expect catalog.problems().is_empty()
   expect sent(catalog, "de", values(n: "3")) == "de: Etage 3"
 }
 
-test "so its other wordings may show the number with no choice" {
+test "an original that only words -1 specially may show the number elsewhere with no choice" {
   original = "\{who: female \{{floor}} male, neutral \{Floor \{n}}}"
   catalog = message(original).translated(japanese, `{n}階`)
   expect sent(catalog, "en", values(who: "female", n: "-1")) == "en: Basement"

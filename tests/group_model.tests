@@ -177,7 +177,7 @@ fn compare(pieces: [Piece], likers: Crowd, hosts: Crowd) {
 }
 
 // Most long templates are refused, so each piece is also tried alone.
-test "a translation is refused or sent as the model says" (
+test "a translation with groups is refused or sent as the model says" (
   pieces: List<Piece>,
   likers: Crowd,
   hosts: Crowd,
@@ -186,7 +186,7 @@ test "a translation is refused or sent as the model says" (
   for piece in pieces { compare([piece], likers, hosts) }
 }
 
-test "so is every choice with one value beside it, and one in each wording" {
+test "the model agrees on every choice with one value beside it, and one in each wording" {
   likers = Field.all.map(field => Subject { group: :likers, field })
   options: List<List<Piece>> =
     [List<Piece>()] + likers.map(subject => List.filled(1, Piece.shown(subject)))

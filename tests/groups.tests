@@ -157,7 +157,7 @@ test "a language with no joiners can't show names, but can show the numbers" {
   expect sent(counted, "mm", likers_are("A B")) == "mm: 2 mi"
 }
 
-test "its translator isn't told to write the names" {
+test "a translator whose language has no joiners isn't told to write the names" {
   catalog = with_likers(`{likers} ({likers.count})`).translated(mimi, `Likes: {likers.count}`)
   expect explanations(catalog) == [
     `warning at 1: The original shows "likers", but this never does. `
@@ -205,7 +205,7 @@ fn with_pair(wording: Str) -> Text {
   `{likers.count: =1 {{likers} likes} ` + wording + ` one, other {{likers.count} people like}} it`
 }
 
-test "wording for a size above 1 doesn't, since only some of the people may be given" {
+test "wording for a size above 1 can lose people, since only some of them may be given" {
   template = with_pair(`=2 {{likers} like}`)
   mistakes = refusal(with_likers(template).source())
   expect mistakes.map(explanation => explanation.contains("no sign of the rest")) == [true]
@@ -214,7 +214,7 @@ test "wording for a size above 1 doesn't, since only some of the people may be g
   expect sent(catalog, "fr", likers_are("Ann", 2)) == "en: Ann and 1 other like your photo"
 }
 
-test "it does once it chooses by the others" {
+test "wording for a size above 1 accounts for everyone if it chooses by the others" {
   original =
     with_pair(`=2 {{likers}{likers.others: =0 {} one, other { and {likers.others} more}} like}`)
   catalog = with_likers(original).load()
@@ -264,7 +264,7 @@ test "a verb that would be singular for 21 people is warned of, and still sent" 
   expect sent(catalog, "ru", likers_are("Аня/female")) == "ru: Аня оценила фото"
 }
 
-test "an =1 in the same wording doesn't silence that warning, and is to be set apart" {
+test "an =1 beside the form of 1 still gets the warning about 21 people, and is to be set apart" {
   names = `{likers}{likers.others: =0 {} one, few, many, other { и ещё {likers.others}}} `
   translation = names + `{likers.count: =1, one {оценил} few, many, other {оценили}}`
   catalog = with_likers(likes).translated(russian, translation)
@@ -279,7 +279,7 @@ test "an =1 in the same wording doesn't silence that warning, and is to be set a
   expect with_likers(likes).translated(russian, mended).problems().is_empty()
 }
 
-test "that warning needs a hidden size, separate wordings for forms, and no =1 that's apart" {
+test "the warning about 21 people needs a hidden size, separate wordings, and no =1 that's apart" {
   (translation, warnings) = each(
     (`{likers: female, male, neutral {{likers.count: one {a} few, many, other {b}}}}`, 1),
     (`{likers.count: =2 {c} one {a} few, many, other {b}}`, 1),
@@ -292,7 +292,7 @@ test "that warning needs a hidden size, separate wordings for forms, and no =1 t
   expect catalog.problems().map(problem => problem.is_warning) == List.filled(warnings, true)
 }
 
-test "it's given just when a size from 2 to 200 has the form of 1, even in an original" {
+test "a singular verb is warned of just when a size from 2 to 200 gets it, even in an original" {
   (condition, warnings) =
     each(("n = 0, 1", 0), ("n = 1, 2", 1), ("n = 1, 200", 1), ("n = 1, 201", 0), ("n = 2", 1))
   fallback = Definition { ..english, plural_rules: [PluralRule { form: "one", condition }] }
@@ -300,7 +300,7 @@ test "it's given just when a size from 2 to 200 has the form of 1, even in an or
   expect catalog.problems().size == warnings
 }
 
-test "however the labels are shared out, it's given just when 1 and 21 people get one verb" {
+test "however the labels are shared out, there's a warning just when 1 and 21 people get one verb" {
   verbs = ["a", "b", "c"]
   labels: List<(Text, Str)> = [
     ("=1", each("", "a", "b", "c")),
