@@ -1,7 +1,7 @@
 // Helpers for the tests that load a whole catalog.
 
 import /phrasebook { Catalog, Source, Message, Parameter, Translation }
-import /internal/argument { Argument, Group, Person }
+import /internal/argument { Argument, Group, Person, Value }
 import /internal/fixtures { english }
 import /internal/language { Definition }
 import /internal/number { Decimals, Precision }
@@ -48,13 +48,17 @@ pub fn with_likers(original: Str, max_names: Int = 2) -> Sample {
 }
 
 // Each word of `people` is a name, which may have a slash and a gender after it.
-pub fn likers_are(people: Str, size: Int? = none) -> List<Argument> {
+pub fn group_of(people: Str, size: Int? = none) -> Value {
   given = people.words().map(word => {
     (name, gender) = word.cut('/')
     Person { name, gender: gender else "" }
   })
 
-  [Argument { name: "likers", value: :group(Group { people: given, size }) }]
+  :group(Group { people: given, size })
+}
+
+pub fn likers_are(people: Str, size: Int? = none) -> List<Argument> {
+  [Argument { name: "likers", value: group_of(people, size) }]
 }
 
 // Returns what a reader of `tag` gets, after the tag of the language that it's in.

@@ -4,7 +4,7 @@ import /phrasebook { Catalog, Parameter }
 import /internal/argument { Argument, Person }
 import /internal/fixtures { english, german, french, full_french, russian, zorvan }
 import /internal/language { Definition, PluralRule }
-import ./helpers { Sample, number_called, with_n, n_is, with_likers, sent }
+import ./helpers { Sample, number_called, with_n, n_is, with_likers, group_of, sent }
 
 const photos = `{n: one {a photo} other {{n} photos}}`
 
@@ -142,6 +142,26 @@ test "a wording that hides the number is warned of if the numbers above the cap 
 
   pair = `{n: two {a pair of socks} other {{n} socks}}`
   expect written_in(with_rule("two", "n = 2"), pair, cap: 2).warnings() == [(5, "2 and 2+")]
+}
+
+test "a wording that only the numbers above the cap get is warned of, and still sent" {
+  translation = `{n: =1, =21 {{n} фото} one {много фото} few, many, other {{n} фото}}`
+  catalog = with_n(photos, cap: 21).translated(russian, translation)
+  expect catalog.warnings() == [(24, "21+")]
+  expect sent(catalog, "ru", n_is("21")) == "ru: 21 фото"
+  expect sent(catalog, "ru", n_is("500")) == "ru: много фото"
+}
+
+test "a capped number is warned of in a message that also has a group" {
+  parameters = [Parameter { name: "g", kind: :group(2) }, number_called("n", cap: 21)]
+  catalog = Sample { original: `{g.count}: ` + photos, parameters }.translated(
+    russian,
+    `{g.count}: {n: one {фото} few, many, other {{n} фото}}`,
+  )
+  expect catalog.warnings() == [(16, "1, 21 and 21+")]
+
+  g = Argument { name: "g", value: group_of("Аня") }
+  expect sent(catalog, "ru", n_is("21") + [g]) == "ru: 1: фото"
 }
 
 // These hide one of a group's numbers.
