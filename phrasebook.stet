@@ -11,10 +11,10 @@ import ./internal/argument { Argument, BadArgument, are_valid, keep_to_caps, pre
 import ./internal/checking { is_complete }
 import ./internal/filling { fill, filled, complete_templates_can_be_filled }
 import ./internal/language { Definition, Language, is_name, name_rule }
-import ./internal/number { whole_numbers }
 import ./internal/parameter {
   Kind, Parameters, count_name, others_name, is_number_of, have_whole_groups,
 }
+import ./internal/precision { whole_numbers }
 import ./internal/review { Problem, review, usable }
 import ./internal/template { Part }
 
@@ -295,15 +295,8 @@ fn load_parameters(message: Message) -> Parameters fails BadSource {
       refuse("The value \"{name}\" is listed twice.", message.name)
     }
 
-    if parameter.kind is :number(precision) and precision.decimals.min > precision.decimals.max {
-      refuse(
-        "The value \"{name}\" has a minimum of decimals that's above its maximum.",
-        message.name,
-      )
-    }
-
-    if parameter.kind is :number(precision) and precision.cap != 0 and precision.cap < 2 {
-      refuse("The value \"{name}\" needs a cap of at least 2, or 0 for no cap.", message.name)
+    if parameter.kind is :number(precision) and precision.flaw() is some(flaw) {
+      refuse("The value \"{name}\" {flaw}", message.name)
     }
 
     parameters[name] = parameter.kind

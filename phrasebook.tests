@@ -1,5 +1,6 @@
 import ./internal/fixtures { english, zorvan, mimi, parameters, sample_arguments }
-import ./internal/number { Decimals, Precision }
+import ./internal/number { Decimals }
+import ./internal/precision { Precision }
 import ./tests/helpers { translation_of, sent, refusal, with_owners }
 
 const added_in_english =

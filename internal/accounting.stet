@@ -120,7 +120,7 @@ fn implies_one_of(numbers: [Text], choice: Choice, wording: Wording) -> Bool {
   claim result == is_exact_about(numbers, choice, wording)
 
   numbers.has(choice.name) and wording.labels.all(label => {
-    label is :exact(number) and not (is_count(choice.name) and number.is_above_cap(1))
+    label is :exact(number) and not (is_count(choice.name) and number.is_above(1))
   })
 }
 

@@ -6,6 +6,7 @@ import ./parameter {
   Kind, Parameters, count_name, others_name, is_groups_number, is_count_of, is_others_of,
   have_whole_groups,
 }
+import ./precision { Displayed }
 
 pub data Argument { name: Text, value: Value }
 
@@ -60,8 +61,8 @@ pub fn present_all(arguments: [Argument], parameters: Parameters, language: Lang
 
     if argument.value is :group(group) and kind is :group(max_names) {
       others = group.count() - group.named(max_names).size
-      fillers[count_name(name)] = present_number(Number.of_count(group.count()), language)
-      fillers[others_name(name)] = present_number(Number.of_count(others), language)
+      fillers[count_name(name)] = present_count(group.count(), language)
+      fillers[others_name(name)] = present_count(others, language)
     }
   }
 
@@ -232,32 +233,25 @@ fn present(value: Value, kind: Kind, language: Language) -> Filler fails Reason 
     }
     (:number(digits), :number(precision)) => {
       given = Number.parse(digits) else fail Reason.not_a_number
-      rounded = given.rounded(precision.decimals)
-      if rounded.is_above_cap(precision.cap) { return present_cap(precision.cap, language) }
-      present_number(rounded, language)
+      present_number(precision.display(given), language)
     }
     (:group(group), :group(max_names)) => present_group(group, max_names, language)
     else => fail Reason.wrong_kind
   }
 }
 
-fn present_number(take displayed: Number, language: Language) -> Filler {
+fn present_number(take displayed: Displayed, language: Language) -> Filler {
   Filler {
-    text: language.style.display(displayed),
-    form: language.plural_form(displayed),
-    number: displayed,
+    text: language.style.display(displayed.number) + displayed.mark(),
+    form: language.plural_form(displayed.number),
+    number: if displayed.is_capped { none } else { take displayed.number },
   }
 }
 
-fn present_cap(cap: Int, language: Language) -> Filler {
-  proved require cap > 0
+fn present_count(count: Int, language: Language) -> Filler {
+  proved require count >= 0
 
-  displayed = Number.of_count(cap)
-  Filler {
-    text: language.style.display(displayed) + "+",
-    form: language.plural_form(displayed),
-    number: none,
-  }
+  present_number(Displayed { number: Number.of_count(count) }, language)
 }
 
 fn present_group(group: Group, max_names: Int, language: Language) -> Filler fails Reason {

@@ -1,10 +1,12 @@
 // Finds the mistakes that keep a template from being used.
 
+import ./examples { examples_of }
 import ./language { Language, neutral_form }
-import ./number { Number, Decimals, Precision, without_trailing_zeros }
+import ./number { Number, Decimals, without_trailing_zeros }
 import ./number_set { NumberSet }
 import ./parameter { Kind, Parameters }
-import ./phrases { listed, quoted_list }
+import ./phrases { listed_numbers, quoted_list }
+import ./precision { Precision }
 import ./template { Part, Choice, Wording, Label, Mistake, is_space, plain_digits_rule, point_into }
 
 // A complete template has wording for whatever values it's given.
@@ -177,12 +179,12 @@ fn purpose(form: Str, choice: Choice, kind: Kind, language: Language) -> Text {
   }
 
   // A choice needs even the forms that its own decimals or cap rule out.
-  is_ruled_out = language.examples_of(form, precision, _ => true).is_empty()
+  is_ruled_out = examples_of(form, precision, language, _ => true).is_empty()
   tried = if is_ruled_out { Precision { decimals: Decimals { min: 0, max: 2 } } } else { precision }
 
   left = NumberSet.all_but(choice.exact_numbers())
-  examples = language.examples_of(form, tried, number => left.has(number))
-  if examples.is_empty() { "" } else { ", for numbers such as {listed(examples)}" }
+  examples = examples_of(form, tried, language, number => left.has(number))
+  if examples.is_empty() { "" } else { ", for numbers such as {listed_numbers(examples)}" }
 }
 
 fn check_labels(choice: Choice, kind: Kind, language: Language) -> List<Mistake> {
@@ -236,12 +238,12 @@ fn why_never_chosen(
   claim (result is none) == can_be_chosen(label, kind, language)
 
   if label is :exact(number) and kind is :number(precision) {
-    displayed = number.rounded(precision.decimals)
-    if displayed.is_above_cap(precision.cap) {
-      return "\"{name}\" is never shown as {number}, but as {precision.cap}+. Remove ={number}."
+    displayed = precision.display(number)
+    if displayed.is_capped {
+      return "\"{name}\" is never shown as {number}, but as {displayed}. Remove ={number}."
     }
 
-    if displayed == number { return none }
+    if displayed.number == number { return none }
 
     // A German's 1.000 may well be a thousand.
     may_mean_another =

@@ -3,8 +3,9 @@
 import ./argument { Argument, Person }
 import ./joiners { Joiners }
 import ./language { Definition, PluralRule }
-import ./number { Number, Decimals, Precision }
+import ./number { Number, Decimals }
 import ./parameter { Parameters }
+import ./precision { Precision }
 import ./style { NumberStyle }
 
 pub const english = Definition {

@@ -2,7 +2,7 @@
 
 import ./condition { Condition }
 import ./joiners { Joiners }
-import ./number { Number, Precision }
+import ./number { Number }
 import ./style { NumberStyle }
 
 // Every language has these two forms, which are used when no other applies.
@@ -159,38 +159,6 @@ spec fn Definition.form_of(self, displayed: Number) -> Text {
   if first is some(at) { rules[at].form } else { other_form }
 }
 
-// Returns a few numbers that take this plural form when they're displayed with this precision, and
-// then the cap with its "+" if that does too. A form for rare numbers may have none. `is_wanted` is
-// given none for the cap with its "+".
-pub fn Language.examples_of(
-  self,
-  form: Str,
-  precision: Precision,
-  is_wanted: pure fn(read Number?) -> Bool,
-) -> List<Text> {
-  (decimals, cap) = (precision.decimals, precision.cap)
-  var examples = List<Number>()
-  for candidate in candidates {
-    if examples.size == max_examples or candidate.fraction.size > decimals.max { break }
-    if candidate.is_above_cap(cap) { continue }
-
-    // Rounding adds the zeros. It also makes a copy, which would slow down loading if all had one.
-    if candidate.fraction.size < decimals.min {
-      displayed = candidate.rounded(decimals)
-      if @plural_form(displayed) == form and is_wanted(displayed) { examples.push(displayed) }
-    } else if @plural_form(candidate) == form and is_wanted(candidate) {
-      examples.push(candidate)
-    }
-  }
-
-  written = examples.map(number => "{number}")
-  if cap > 0 and @plural_form(Number.of_count(cap)) == form and is_wanted(none) {
-    written + ["{cap}+"]
-  } else {
-    written
-  }
-}
-
 // Values, forms and genders have names that a template can spell.
 pub fn is_name(text: Str) -> Bool {
   not text.is_empty()
@@ -198,21 +166,6 @@ pub fn is_name(text: Str) -> Bool {
 }
 
 pub const name_rule = "needs a name made of ASCII letters, digits, _ and -."
-
-const max_examples = 4
-
-// Those with fewer decimals come first, and none has a zero at the end of its decimals.
-const candidates: List<Number> = list_candidates()
-
-fn list_candidates() -> List<Number> {
-  large = List.filled_by(7, n => "100{"0".repeat(n)}").flat_map(start => ["{start}0", "{start}1"])
-  tenths = List.filled_by(200, n => "{n / 10}.{n % 10}")
-  hundredths = List.filled_by(200, n => "{n / 100}.{(n % 100).zero_pad(2)}")
-  fractions = (tenths + hundredths).filter(written => not written.ends_with("0"))
-  (List.filled_by(201, n => "{n}") + large + fractions).map(
-    written => Number.parse(written) else panic("these are all plain digits")
-  )
-}
 
 fn parse_rules(written: [PluralRule]) -> List<Rule> fails BadDefinition {
   claim succeeds == are_valid(written)

@@ -26,25 +26,6 @@ test "a gender that the language doesn't have is neutral" {
   expect Language.new(mimi).gender_form("female") == "neutral"
 }
 
-fn examples(definition: Definition, form: Str, min: u8 = 0, max: u8 = 2) -> Text {
-  precision = Precision { decimals: number.Decimals { min, max } }
-  "[{Language.new(definition).examples_of(form, precision, _ => true).join(", ")}]"
-}
-
-test "a form's examples start with whole numbers if it has any" {
-  expect examples(zorvan, "lone") == "[1, 21, 31, 41]"
-  expect examples(zorvan, "part") == "[0.1, 0.2, 0.3, 0.4]"
-  expect examples(with_rule("two", "n = 2"), "two") == "[2]"
-  expect examples(with_rule("many", "i = 1000000"), "many") == "[1000000]"
-  expect examples(with_rule("rare", "n = 777"), "rare") == "[]"
-}
-
-test "examples have the decimals that are displayed" {
-  expect examples(english, "other", min: 2) == "[0.00, 1.00, 2.00, 3.00]"
-  expect examples(english, "one", min: 1) == "[]"
-  expect examples(zorvan, "part", max: 0) == "[]"
-}
-
 test "listing 'other' or 'neutral' changes nothing" {
   expect Language.new(with_rule("other", " @integer 0, 2~16")).plural_forms == ["one", "other"]
   expect Language.new(Definition { ..mimi, genders: ["neutral"] }).gender_forms == ["neutral"]

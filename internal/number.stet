@@ -17,11 +17,6 @@ pub type Number {
 // How many decimals are shown. Zeros at the end are dropped, down to `min`.
 pub data Decimals { min: u8, max: u8 }
 
-// How closely a message shows a number. One that's above `cap` is shown as the cap and a "+",
-// unless the cap is 0.
-pub data Precision { decimals: Decimals, cap: Int = 0 }
-
-pub const whole_numbers = Precision { decimals: Decimals { min: 0, max: 0 } }
 pub const zero = Number.of_count(0)
 
 // Reads digits with an optional minus sign and decimal point, as in "-12.50".
@@ -94,14 +89,16 @@ pub spec fn Number.can_be_shown(self, decimals: Decimals) -> Bool {
     and every at in Int(decimals.max)..@fraction.size { @fraction[at] == 0 }
 }
 
-pub fn Number.is_above_cap(self, cap: Int) -> Bool {
-  claim result == (cap > 0 and @exceeds(cap))
+pub fn Number.is_above(self, limit: Int) -> Bool {
+  proved require limit >= 0
 
-  proof units_against_a_limit(value_of(@whole), @fraction, @fraction.size, cap)
-  if cap <= 0 or @is_negative { return false }
+  claim result == @exceeds(limit)
 
-  whole = to_int(@whole) else return true  // It's too large for any cap.
-  whole > cap or (whole == cap and @fraction.any(digit => digit != 0))
+  proof units_against_a_limit(value_of(@whole), @fraction, @fraction.size, limit)
+  if @is_negative { return false }
+
+  whole = to_int(@whole) else return true  // It's too large for any limit.
+  whole > limit or (whole == limit and @fraction.any(digit => digit != 0))
 }
 
 // With two decimals, this compares whole hundredths.

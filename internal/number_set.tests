@@ -1,5 +1,8 @@
 import ./fixtures { number }
 
+fn exactly(text: Str) -> Displayed { Displayed { number: number(text) } }
+fn capped(text: Str) -> Displayed { Displayed { number: number(text), is_capped: true } }
+
 fn any_set() -> NumberSet {
   numbers = each("", "1", "2", "1 2").words().map(number)
   if each(false, true) { NumberSet.all_but(numbers) } else { NumberSet.only(numbers) }
@@ -7,9 +10,9 @@ fn any_set() -> NumberSet {
 
 test "a set has the numbers that it's given, or all of the others" {
   (only, all_but) = (NumberSet.only([number("1")]), NumberSet.all_but([number("1")]))
-  expect only.has(number("1")) and not all_but.has(number("1"))
+  expect only.has(exactly("1")) and not all_but.has(exactly("1"))
 
-  other: Number? = each(number("2"), number("1.0"), none)
+  other = each(exactly("2"), exactly("1.0"), capped("1"))
   expect all_but.has(other) and not only.has(other)
 }
 
@@ -19,7 +22,7 @@ test "two sets give their union and their intersection" {
   either.add_all(second)
   both.retain_all(second)
 
-  tried: Number? = each(number("1"), number("2"), number("3"), none)
+  tried = each(exactly("1"), exactly("2"), exactly("3"), capped("2"))
   expect either.has(tried) == (first.has(tried) or second.has(tried))
   expect both.has(tried) == (first.has(tried) and second.has(tried))
 }

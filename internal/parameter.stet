@@ -1,7 +1,7 @@
 // The values that a message takes.
 
 import ./language { Language }
-import ./number { Precision, whole_numbers }
+import ./precision { Precision, whole_numbers }
 
 // A number's precision belongs to the message, so every place that shows it or chooses wording by
 // it sees the same digits. A group has the most names that the message shows.

@@ -1,11 +1,13 @@
 // Points out what's probably a slip, but may be meant, so it doesn't keep a template from being
 // used.
 
+import ./examples { examples_of }
 import ./language { Language }
-import ./number { Number, Precision, whole_numbers, zero }
+import ./number { Number, zero }
 import ./number_set { NumberSet }
 import ./parameter { Parameters, is_count, is_groups_number }
-import ./phrases { listed }
+import ./phrases { listed_numbers }
+import ./precision { Precision, Displayed, whole_numbers }
 import ./template { Part, Choice, Wording, Mistake, has_place, point_into }
 
 // `fallback` is the language that `original` is in.
@@ -56,7 +58,7 @@ fn is_only_for_zero(wording: Wording, language: Language) -> Bool {
   wording.labels.all(label => match label {
     :exact(number) => number == zero
     :form(form) => form == language.plural_form(zero)
-      and language.examples_of(form, whole_numbers, number => number != zero).is_empty()
+      and examples_of(form, whole_numbers, language, size => size.number != zero).is_empty()
   })
 }
 
@@ -175,9 +177,10 @@ fn find_hidden_numbers(
 
       if is_suspect {
         numbers = examples_for(wording, name, precision, language, filters)
-        explanation = "This wording is used for {listed(numbers)}, but doesn't show the number. "
-          + "To show it, write \{{name}}."
-        is_for_several = numbers.size > 1 or numbers.any(number => number.ends_with("+"))
+        explanation =
+          "This wording is used for {listed_numbers(numbers)}, but doesn't show the number. "
+            + "To show it, write \{{name}}."
+        is_for_several = numbers.size > 1 or numbers.any(number => number.is_capped)
         if is_for_several { warnings.push(Mistake { at: wording.at, explanation }) }
       }
 
@@ -197,25 +200,26 @@ fn examples_for(
   precision: Precision,
   language: Language,
   filters: [Filter],
-) -> List<Text> {
+) -> List<Displayed> {
   by_form = wording.labels.flat_map(label => match label {
     :form(form) =>
-      language.examples_of(form, precision, number => gets_past(filters, name, form, number))
+      examples_of(form, precision, language, number => gets_past(filters, name, form, number))
     :exact(_) => []
   })
 
   exact = wording.exact_numbers()
-    .filter(number => gets_past(filters, name, language.plural_form(number), number))
-  exact.map(number => "{number}").filter(written => not by_form.has(written)) + by_form
+    .map(number => Displayed { number })
+    .filter(shown => gets_past(filters, name, language.plural_form(shown.number), shown))
+  exact.filter(shown => not by_form.has(shown)) + by_form
 }
 
 // A group's numbers are never negative, and its size is never 0.
-fn gets_past(filters: [Filter], name: Str, form: Str, number: read Number?) -> Bool {
-  if number is some(exact) and is_groups_number(name) {
-    if exact.is_negative or (is_count(name) and exact == zero) { return false }
+fn gets_past(filters: [Filter], name: Str, form: Str, shown: Displayed) -> Bool {
+  if is_groups_number(name) {
+    if shown.number.is_negative or (is_count(name) and shown.number == zero) { return false }
   }
 
-  filters.all(filter => filter.form != form or filter.numbers.has(number))
+  filters.all(filter => filter.form != form or filter.numbers.has(shown))
 }
 
 // Returns the numbers with this form that have a way through these parts on which they aren't

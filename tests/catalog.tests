@@ -3,7 +3,8 @@
 
 import /phrasebook { Catalog, Source, Message, Parameter, Translation }
 import /internal/fixtures { english, zorvan, mimi, sample_arguments }
-import /internal/number { Decimals, Precision }
+import /internal/number { Decimals }
+import /internal/precision { Precision }
 import ./helpers { translation_of }
 
 // The catalog has no language "xx", and no message "gone".

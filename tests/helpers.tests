@@ -4,7 +4,8 @@ import /phrasebook { Catalog, Source, Message, Parameter, Translation }
 import /internal/argument { Argument, Group, Person, Value }
 import /internal/fixtures { english }
 import /internal/language { Definition }
-import /internal/number { Decimals, Precision }
+import /internal/number { Decimals }
+import /internal/precision { Precision }
 import /internal/review { Problem }
 
 pub fn translation_of(message: [u8], language: [u8], template: [u8]) -> Translation {

@@ -3,7 +3,7 @@
 
 import /phrasebook { Parameter }
 import /internal/fixtures { zorvan, parameters, sample_arguments }
-import /internal/number { Precision }
+import /internal/precision { Precision }
 import ./helpers { Sample }
 
 type Plural = part | lone | few | other
