@@ -6,7 +6,7 @@ import ./filling { has_all_it_needs, index_for, is_shown }
 import ./language { Language }
 import ./number { Number, zero }
 import ./parameter { Parameters, count_name, others_name, is_count }
-import ./template { Part, Choice, Wording, Mistake, has_place, point_into }
+import ./template { Part, Choice, Wording, Mistake, find_shown, can_show, has_place, point_into }
 
 pub fn find_group_mistakes(
   parts: [Part],
@@ -55,21 +55,6 @@ fn check_group(group: Str, parts: [Part], language: Language) -> List<Mistake> {
 
 fn sample(others: Str, language: Language) -> Text {
   "\{{others}: =0 \{} {language.plural_forms.join(", ")} \{… \{{others}} …}}"
-}
-
-fn find_shown(name: Str, parts: [Part]) -> Size? {
-  claim (result is not none) == can_show(name, parts)
-  claim if result is some(at) { has_place(parts, at) }
-
-  for part in parts {
-    if part is :value(reference) and reference.name == name { return reference.at }
-    :choice(choice) = part else continue
-    for wording in choice.wordings {
-      if find_shown(name, wording.parts) is some(at) { return at }
-    }
-  }
-
-  none
 }
 
 // Finds the group's names on a way through the template that says nothing of its `numbers`.
@@ -153,16 +138,6 @@ spec fn accounts_for(group: Str, parts: [Part], language: Language) -> Bool {
   (if can_show(group, parts) { language.joiners.middle.size > 0 })
     and not can_vanish(group, [count_name(group), others_name(group)], parts)
     and not can_show_zero(others_name(group), parts)
-}
-
-spec fn can_show(name: Str, parts: [Part]) -> Bool {
-  any part in parts {
-    match part {
-      :text(_) => false
-      :value(reference) => reference.name == name
-      :choice(choice) => any wording in choice.wordings { can_show(name, wording.parts) }
-    }
-  }
 }
 
 // There's a way through the template that shows the names, and is silent on both numbers.

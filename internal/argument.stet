@@ -6,7 +6,7 @@ import ./parameter {
   Kind, Parameters, count_name, others_name, is_groups_number, is_count_of, is_others_of,
   have_whole_groups,
 }
-import ./precision { Displayed }
+import ./precision { Displayed, cap_mark }
 
 pub data Argument { name: Text, value: Value }
 
@@ -241,11 +241,10 @@ fn present(value: Value, kind: Kind, language: Language) -> Filler fails Reason 
 }
 
 fn present_number(take displayed: Displayed, language: Language) -> Filler {
-  Filler {
-    text: language.style.display(displayed.number) + displayed.mark(),
-    form: language.plural_form(displayed.number),
-    number: if displayed.is_capped { none } else { take displayed.number },
-  }
+  text = language.style.display(displayed.number)
+  form = language.plural_form(displayed.number)
+  if displayed.is_capped { return Filler { text: text + cap_mark, form, number: none } }
+  Filler { text, form, number: take displayed.number }
 }
 
 fn present_count(count: Int, language: Language) -> Filler {

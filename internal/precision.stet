@@ -12,14 +12,14 @@ pub const whole_numbers = Precision { decimals: Decimals { min: 0, max: 0 } }
 // every number above that, so it isn't exactly anything.
 pub data Displayed { number: Number, is_capped: Bool = false }
 
-// What follows the digits, in every language.
-pub fn Displayed.mark(self) -> Str {
-  if @is_capped { "+" } else { "" }
-}
+// This follows a capped number's digits, in every language.
+pub const cap_mark = "+"
 
 Displayed is Shown {
   // Writes it in plain digits, as a problem does.
-  fn text(self) -> Text { "{@number}{@mark()}" }
+  fn text(self) -> Text {
+    if @is_capped { "{@number}{cap_mark}" } else { "{@number}" }
+  }
 }
 
 pub fn Precision.display(self, given: Number) -> Displayed {

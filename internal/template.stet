@@ -28,6 +28,8 @@ pub fn Wording.has_form(self, form: Str) -> Bool {
   @labels.any(label => label is :form(name) and name == form)
 }
 
+pub fn Wording.has_any_form(self) -> Bool { @labels.any(label => label is :form(_)) }
+
 pub fn Wording.has_exact(self, number: Number) -> Bool {
   @labels.any(label => label is :exact(exact) and exact == number)
 }
@@ -38,6 +40,38 @@ pub fn Wording.exact_numbers(self) -> List<Number> {
 
 pub fn Choice.exact_numbers(self) -> List<Number> {
   @wordings.flat_map(wording => wording.exact_numbers())
+}
+
+// Finds the first place that shows this value, in any wording.
+pub fn find_shown(name: Str, parts: [Part]) -> Size? {
+  claim (result is not none) == can_show(name, parts)
+  claim if result is some(at) { has_place(parts, at) }
+
+  for part in parts {
+    if part is :value(reference) and reference.name == name { return reference.at }
+    :choice(choice) = part else continue
+    for wording in choice.wordings {
+      if find_shown(name, wording.parts) is some(at) { return at }
+    }
+  }
+
+  none
+}
+
+pub spec fn can_show(name: Str, parts: [Part]) -> Bool {
+  any part in parts {
+    match part {
+      :text(_) => false
+      :value(reference) => reference.name == name
+      :choice(choice) => any wording in choice.wordings { can_show(name, wording.parts) }
+    }
+  }
+}
+
+pub fn shows(name: Str, parts: [Part]) -> Bool { find_shown(name, parts) is not none }
+
+pub fn Choice.shows(self, name: Str) -> Bool {
+  @wordings.any(wording => shows(name, wording.parts))
 }
 
 Label is Shown {
