@@ -5,7 +5,7 @@ import ./argument { Fillers, is_nobody, is_named_if_alone, lone_people_are_named
 import ./filling { has_all_it_needs, index_for, is_shown }
 import ./language { Language }
 import ./number { Number, zero }
-import ./parameter { Parameters, count_name, others_name, is_count }
+import ./parameter { Parameters, GroupNumbers, numbers_of }
 import ./template { Part, Choice, Wording, Mistake, find_shown, can_show, has_place, point_into }
 
 pub fn find_group_mistakes(
@@ -28,7 +28,8 @@ fn check_group(group: Str, parts: [Part], language: Language) -> List<Mistake> {
   claim point_into(result, parts)
   claim result.is_empty() == accounts_for(group, parts, language)
 
-  (count, others) = (count_name(group), others_name(group))
+  numbers = numbers_of(group)
+  (count, others) = (numbers.count, numbers.others)
   var mistakes = List<Mistake>()
   if language.joiners.middle.is_empty() and find_shown(group, parts) is some(at) {
     explanation = "This language has no joiners, so it can't show the names in \"{group}\". "
@@ -36,7 +37,7 @@ fn check_group(group: Str, parts: [Part], language: Language) -> List<Mistake> {
     mistakes.push(Mistake { at, explanation })
   }
 
-  if find_vanishing(group, [count, others], parts) is some(at) {
+  if find_vanishing(group, numbers, parts) is some(at) {
     explanation = "This can show some of the names in \"{group}\" with no sign of the rest. "
       + "Show \{{count}}, or write {sample(others, language)}. "
       + "Only a wording that's just for a size of 1, or for exact numbers of \"{others}\", "
@@ -58,7 +59,7 @@ fn sample(others: Str, language: Language) -> Text {
 }
 
 // Finds the group's names on a way through the template that says nothing of its `numbers`.
-fn find_vanishing(group: Str, numbers: [Text], parts: [Part]) -> Size? {
+fn find_vanishing(group: Str, numbers: GroupNumbers, parts: [Part]) -> Size? {
   claim (result is not none) == can_vanish(group, numbers, parts)
   claim if result is some(at) { has_place(parts, at) }
 
@@ -76,17 +77,17 @@ fn find_vanishing(group: Str, numbers: [Text], parts: [Part]) -> Size? {
   none
 }
 
-fn can_omit(numbers: [Text], parts: [Part]) -> Bool {
+fn can_omit(numbers: GroupNumbers, parts: [Part]) -> Bool {
   claim result == can_be_silent_on(numbers, parts)
 
   parts.all(part => match part {
     :text(_) => true
-    :value(reference) => not numbers.has(reference.name)
+    :value(reference) => reference.name != numbers.count and reference.name != numbers.others
     :choice(choice) => has_silent_wording(numbers, choice)
   })
 }
 
-fn has_silent_wording(numbers: [Text], choice: Choice) -> Bool {
+fn has_silent_wording(numbers: GroupNumbers, choice: Choice) -> Bool {
   claim result == any wording in choice.wordings {
     not is_exact_about(numbers, choice, wording) and can_be_silent_on(numbers, wording.parts)
   }
@@ -101,12 +102,14 @@ fn has_silent_wording(numbers: [Text], choice: Choice) -> Bool {
 
 // Wording for =1 can say "one other" in words, but a form may stand for any number of people. Nor
 // does a size above 1 say how many are left out, since the caller may give just the first person.
-fn implies_one_of(numbers: [Text], choice: Choice, wording: Wording) -> Bool {
+fn implies_one_of(numbers: GroupNumbers, choice: Choice, wording: Wording) -> Bool {
   claim result == is_exact_about(numbers, choice, wording)
 
-  numbers.has(choice.name) and wording.labels.all(label => {
-    label is :exact(number) and not (is_count(choice.name) and number.is_above(1))
-  })
+  if choice.name == numbers.count {
+    return wording.labels.all(label => label is :exact(size) and not size.is_above(1))
+  }
+
+  choice.name == numbers.others and not wording.has_any_form()
 }
 
 fn find_possible_zero(name: Str, parts: [Part]) -> Size? {
@@ -136,12 +139,12 @@ pub spec fn accounts_for_groups(parts: [Part], parameters: Parameters, language:
 
 spec fn accounts_for(group: Str, parts: [Part], language: Language) -> Bool {
   (if can_show(group, parts) { language.joiners.middle.size > 0 })
-    and not can_vanish(group, [count_name(group), others_name(group)], parts)
-    and not can_show_zero(others_name(group), parts)
+    and not can_vanish(group, numbers_of(group), parts)
+    and not can_show_zero(numbers_of(group).others, parts)
 }
 
 // There's a way through the template that shows the names, and is silent on both numbers.
-spec fn can_vanish(group: Str, numbers: [Text], parts: [Part]) -> Bool {
+spec fn can_vanish(group: Str, numbers: GroupNumbers, parts: [Part]) -> Bool {
   can_be_silent_on(numbers, parts) and any part in parts {
     match part {
       :text(_) => false
@@ -153,11 +156,11 @@ spec fn can_vanish(group: Str, numbers: [Text], parts: [Part]) -> Bool {
   }
 }
 
-spec fn can_be_silent_on(numbers: [Text], parts: [Part]) -> Bool {
+spec fn can_be_silent_on(numbers: GroupNumbers, parts: [Part]) -> Bool {
   every part in parts {
     match part {
       :text(_) => true
-      :value(reference) => not numbers.has(reference.name)
+      :value(reference) => reference.name != numbers.count and reference.name != numbers.others
       :choice(choice) => any wording in choice.wordings {
         not is_exact_about(numbers, choice, wording) and can_be_silent_on(numbers, wording.parts)
       }
@@ -165,10 +168,11 @@ spec fn can_be_silent_on(numbers: [Text], parts: [Part]) -> Bool {
   }
 }
 
-spec fn is_exact_about(numbers: [Text], choice: Choice, wording: Wording) -> Bool {
-  numbers.has(choice.name) and every label in wording.labels {
-    label is :exact(number) and if is_count(choice.name) { not number.exceeds(1) }
-  }
+spec fn is_exact_about(numbers: GroupNumbers, choice: Choice, wording: Wording) -> Bool {
+  (choice.name == numbers.count or choice.name == numbers.others)
+    and every label in wording.labels {
+      label is :exact(number) and if choice.name == numbers.count { not number.exceeds(1) }
+    }
 }
 
 // The number is shown somewhere that no enclosing choice keeps 0 from.
@@ -192,25 +196,29 @@ spec fn rules_out_zero(name: Str, choice: Choice, wording: Wording) -> Bool {
 
 // A reader who's shown a group's names also learns of anyone who's left out, and none is shown that
 // it has 0 others.
+//
+// `numbers_of` builds new names, which could run out of memory, and a proof knows nothing of a call
+// that doesn't return. So `returns` leaves out just that case.
 pub spec fn misleads_nobody(parts: [Part], parameters: Parameters, fillers: Fillers) -> Bool {
   every name, kind in parameters {
-    if kind is :group(_) and count_name(name) returns count and others_name(name) returns others {
-      (if is_shown(name, parts, fillers) { is_told(count, others, parts, fillers) })
-        and if is_shown(others, parts, fillers) { not is_nobody(others, fillers) }
+    if kind is :group(_) and numbers_of(name) returns numbers {
+      (if is_shown(name, parts, fillers) { is_told(numbers, parts, fillers) })
+        and if is_shown(numbers.others, parts, fillers) { not is_nobody(numbers.others, fillers) }
     }
   }
 }
 
 // The reader is shown one of the numbers, or gets a wording for exactly as many as are left out. A
 // wording for the exact size will only do if nobody is.
-spec fn is_told(count: Text, others: Text, parts: [Part], fillers: Fillers) -> Bool {
+spec fn is_told(numbers: GroupNumbers, parts: [Part], fillers: Fillers) -> Bool {
   any part in parts {
     match part {
       :text(_) => false
-      :value(reference) => reference.name == count or reference.name == others
+      :value(reference) => reference.name == numbers.count or reference.name == numbers.others
       :choice(choice) => index_for(choice, fillers) is some(index)
-        and (is_told(count, others, choice.wordings[index].parts, fillers)
-          or ((choice.name == others or (choice.name == count and is_nobody(others, fillers)))
+        and (is_told(numbers, choice.wordings[index].parts, fillers)
+          or ((choice.name == numbers.others
+              or (choice.name == numbers.count and is_nobody(numbers.others, fillers)))
             and fillers[choice.name].number is some(number)
             and is_worded_exactly(number, choice.wordings[index])))
     }
@@ -233,37 +241,37 @@ pub proof fn accounting_misleads_nobody(
   claim misleads_nobody(parts, parameters, fillers)
 
   prove every name, kind in parameters {
-    if kind is :group(_) and count_name(name) returns count and others_name(name) returns others {
-      (if is_shown(name, parts, fillers) { is_told(count, others, parts, fillers) })
-        and if is_shown(others, parts, fillers) { not is_nobody(others, fillers) }
+    if kind is :group(_) and numbers_of(name) returns numbers {
+      (if is_shown(name, parts, fillers) { is_told(numbers, parts, fillers) })
+        and if is_shown(numbers.others, parts, fillers) { not is_nobody(numbers.others, fillers) }
     }
   } by {
-    nobody_vanishes(name, count_name(name), others_name(name), parts, fillers)
-    nobody_reads_zero(others_name(name), parts, fillers)
+    nobody_vanishes(name, numbers_of(name), parts, fillers)
+    nobody_reads_zero(numbers_of(name).others, parts, fillers)
   }
 }
 
-proof fn nobody_vanishes(group: Str, count: Text, others: Text, parts: [Part], fillers: Fillers) {
+proof fn nobody_vanishes(group: Str, numbers: GroupNumbers, parts: [Part], fillers: Fillers) {
   require has_all_it_needs(parts, fillers)
-  require is_count(count), is_named_if_alone(count, others, fillers)
+  require is_named_if_alone(numbers, fillers)
 
-  claim if not is_told(count, others, parts, fillers) {
-    can_be_silent_on([count, others], parts)
-      and if is_shown(group, parts, fillers) { can_vanish(group, [count, others], parts) }
+  claim if not is_told(numbers, parts, fillers) {
+    can_be_silent_on(numbers, parts)
+      and if is_shown(group, parts, fillers) { can_vanish(group, numbers, parts) }
   }
 
   prove every part in parts {
     if part is :choice(choice)
         and index_for(choice, fillers) is some(index)
-        and not is_told(count, others, choice.wordings[index].parts, fillers) {
-      can_be_silent_on([count, others], choice.wordings[index].parts)
+        and not is_told(numbers, choice.wordings[index].parts, fillers) {
+      can_be_silent_on(numbers, choice.wordings[index].parts)
         and if is_shown(group, choice.wordings[index].parts, fillers) {
-          can_vanish(group, [count, others], choice.wordings[index].parts)
+          can_vanish(group, numbers, choice.wordings[index].parts)
         }
     }
   } by {
     if part is :choice(choice) and index_for(choice, fillers) is some(index) {
-      nobody_vanishes(group, count, others, choice.wordings[index].parts, fillers)
+      nobody_vanishes(group, numbers, choice.wordings[index].parts, fillers)
     }
   }
 }

@@ -3,8 +3,8 @@
 import ./language { Language, neutral_form }
 import ./number { Number }
 import ./parameter {
-  Kind, Parameters, count_name, others_name, is_groups_number, is_count_of, is_others_of,
-  have_whole_groups,
+  Kind, Parameters, GroupNumbers, count_name, others_name, is_groups_number, is_count_of,
+  is_others_of, have_whole_groups,
 }
 import ./precision { Displayed, cap_mark }
 
@@ -103,24 +103,26 @@ spec fn keeps_to(cap: Int, filler: Filler, language: Language) -> Bool {
 // A group of one leaves nobody out.
 pub spec fn lone_people_are_named(fillers: Fillers, parameters: Parameters) -> Bool {
   every name, kind in parameters {
-    every count: Text {
-      every others: Text {
-        if kind is :group(_) and is_count_of(name, count) and is_others_of(name, others) {
-          is_named_if_alone(count, others, fillers)
-        }
+    every numbers: GroupNumbers {
+      if kind is :group(_)
+          and is_count_of(name, numbers.count)
+          and is_others_of(name, numbers.others) {
+        is_named_if_alone(numbers, fillers)
       }
     }
   }
 }
 
-pub spec fn is_named_if_alone(count: Text, others: Text, fillers: Fillers) -> Bool {
-  if fillers.get(count) is some(filler) and filler.number is some(size) and not size.exceeds(1) {
-    is_nobody(others, fillers)
+pub spec fn is_named_if_alone(numbers: GroupNumbers, fillers: Fillers) -> Bool {
+  if fillers.get(numbers.count) is some(filler)
+      and filler.number is some(size)
+      and not size.exceeds(1) {
+    is_nobody(numbers.others, fillers)
   }
 }
 
 pub spec fn is_nobody(name: Str, fillers: Fillers) -> Bool {
-  fillers.get(name) is some(filler) and filler.number is some(number) and number.is_count(0)
+  fillers.get(name) is some(filler) and filler.number is some(number) and number.is_exactly(0)
 }
 
 // A group comes with its size, and with the number that its names fall short of that by.
@@ -202,7 +204,7 @@ spec fn presents_group(filler: Filler, group: Group, max_names: Int, language: L
 spec fn presents_count(found: Filler?, count: Int, language: Language) -> Bool {
   found is some(filler)
     and filler.number is some(displayed)
-    and displayed.is_count(count)
+    and displayed.is_exactly(count)
     and filler.text == language.style.display(displayed)
     and filler.form == language.plural_form(displayed)
 }

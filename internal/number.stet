@@ -39,12 +39,12 @@ pub fn Number.parse(text: Str) -> Number? {
 pub fn Number.of_count(count: Int) -> Number {
   proved require count >= 0
 
-  claim result.is_count(count)
+  claim result.is_exactly(count)
 
   normalized(false, digits_of(count), [])
 }
 
-pub spec fn Number.is_count(self, count: Int) -> Bool {
+pub spec fn Number.is_exactly(self, count: Int) -> Bool {
   value_of(@whole) == count and @fraction.size == 0 and not @is_negative
 }
 

@@ -11,8 +11,17 @@ pub type Kind = text | person | number(Precision) | group(Int)
 // own here, so that they get every check that other numbers do.
 pub type Parameters = Map<Text, Kind>
 
+// The names of a group's two numbers: its size, and how many of its people aren't named.
+pub data GroupNumbers { count: Text, others: Text }
+
+pub fn numbers_of(group: Str) -> GroupNumbers {
+  claim is_count_of(group, result.count) and is_others_of(group, result.others)
+
+  GroupNumbers { count: count_name(group), others: others_name(group) }
+}
+
 pub fn count_name(group: Str) -> Text {
-  claim is_count_of(group, result) and is_count(result)
+  claim is_count_of(group, result) and is_count_name(result)
 
   group + ".count"
 }
@@ -37,7 +46,7 @@ pub spec fn is_number_of(group: Str, name: Str) -> Bool {
 
 // No name that a message lists has a dot in it.
 pub fn is_groups_number(name: Str) -> Bool { name.has('.') }
-pub fn is_count(name: Str) -> Bool { name.ends_with(".count") }
+pub fn is_count_name(name: Str) -> Bool { name.ends_with(".count") }
 
 // Each group shows a name and has both of its numbers, and nothing else has a dot in its name.
 pub spec fn have_whole_groups(parameters: Parameters) -> Bool {

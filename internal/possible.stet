@@ -3,7 +3,7 @@
 import ./examples { examples_of }
 import ./language { Language }
 import ./number { Number, zero }
-import ./parameter { is_count, is_groups_number }
+import ./parameter { is_count_name, is_groups_number }
 import ./precision { whole_numbers }
 import ./template { Part, Choice, Wording, has_place }
 
@@ -11,7 +11,7 @@ import ./template { Part, Choice, Wording, has_place }
 // group is empty.
 pub fn is_possible(name: Str, number: Number) -> Bool {
   if not is_groups_number(name) { return true }
-  not number.is_negative and not (is_count(name) and number == zero)
+  not number.is_negative and not (is_count_name(name) and number == zero)
 }
 
 // Leaves out each wording that's only for 0, in a choice by a value that's never 0.

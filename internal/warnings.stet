@@ -4,7 +4,7 @@
 import ./hidden_numbers { find_hidden_numbers }
 import ./language { Language }
 import ./number { Number }
-import ./parameter { Kind, Parameters, is_count }
+import ./parameter { Kind, Parameters, is_count_name }
 import ./phrases { listed_numbers }
 import ./possible { without_empty_groups }
 import ./precision { Precision }
@@ -48,7 +48,7 @@ fn warn_of_each_value(
       warnings.append(hidden_numbers(name, precision, parts, language))
     }
 
-    if is_count(name) and not shows(name, parts) {
+    if is_count_name(name) and not shows(name, parts) {
       warnings.append(false_singulars(name, parts, language))
     }
   }
