@@ -10,11 +10,10 @@ import ./internal/agreement { keeps_choices }
 import ./internal/argument { Argument, BadArgument, are_valid, keep_to_caps, present_all }
 import ./internal/checking { is_complete }
 import ./internal/filling { fill, filled, complete_templates_can_be_filled }
-import ./internal/language { Definition, Language, is_name, name_rule }
+import ./internal/language { Definition, Language }
 import ./internal/parameter {
-  Kind, Parameters, count_name, others_name, is_number_of, have_whole_groups,
+  Parameter, Parameters, load_parameters, are_listed_in, have_whole_groups,
 }
-import ./internal/precision { whole_numbers }
 import ./internal/review { Problem, review, usable }
 import ./internal/template { Part }
 
@@ -28,7 +27,6 @@ pub data Source {
 
 // Templates are bytes, so that one in the wrong encoding is a problem with only that template.
 pub data Message { name: Text, parameters: List<Parameter>, template: List<u8> }
-pub data Parameter { name: Text, kind: Kind }
 
 // The name and the tag are bytes too, so that one in the wrong encoding is just unknown.
 pub data Translation { message: List<u8>, language: List<u8>, template: List<u8> }
@@ -267,7 +265,10 @@ fn load_messages(
     name = message.name
     if entries.has(name) { refuse("The message is defined twice.", message: name) }
 
-    parameters = load_parameters(message)
+    parameters = load_parameters(message.parameters) catch e {
+      refuse(e.explanation, message: name)
+    }
+
     if review(message.template, [], name, parameters, language, language, edit problems)
         is some(parts) {
       entries[name] = Entry { parameters, templates: Map.of_pairs([(fallback, parts)]) }
@@ -276,41 +277,6 @@ fn load_messages(
 
   if entries.size < messages.size { fail BadSource { problems } }
   entries
-}
-
-fn load_parameters(message: Message) -> Parameters fails BadSource {
-  claim succeeds == are_valid_parameters(message.parameters)
-  claim if succeeds {
-    are_listed_in(result, message.parameters) and have_whole_groups(result)
-  }
-
-  var parameters = Parameters()
-  for at, parameter in message.parameters {
-    invariant are_listed_in(parameters, message.parameters[..at])
-    invariant have_whole_groups(parameters)
-
-    name = parameter.name
-    if not is_name(name) { refuse("The value \"{name}\" {name_rule}", message.name) }
-    if parameters.has(name) {
-      refuse("The value \"{name}\" is listed twice.", message.name)
-    }
-
-    if parameter.kind is :number(precision) and precision.flaw() is some(flaw) {
-      refuse("The value \"{name}\" {flaw}", message.name)
-    }
-
-    parameters[name] = parameter.kind
-    if parameter.kind is :group(max_names) {
-      if max_names < 1 {
-        refuse("The group \"{name}\" has to show at least 1 name.", message.name)
-      }
-
-      parameters[count_name(name)] = :number(whole_numbers)
-      parameters[others_name(name)] = :number(whole_numbers)
-    }
-  }
-
-  parameters
 }
 
 fn refuse(explanation: Str, message: Str = "", language: Str = "") -> never fails BadSource {
@@ -367,20 +333,8 @@ spec fn are_valid_messages(
 }
 
 spec fn is_valid_message(message: Message, fallback: Language) -> Bool {
-  load_parameters(message) returns parameters
+  load_parameters(message.parameters) returns parameters
     and usable(message.template, [], parameters, fallback) is not none
-}
-
-spec fn are_valid_parameters(listed: [Parameter]) -> Bool {
-  every at, parameter in listed {
-    is_name(parameter.name)
-      and (if parameter.kind is :number(precision) {
-        precision.decimals.min <= precision.decimals.max
-          and (precision.cap == 0 or precision.cap >= 2)
-      })
-      and (if parameter.kind is :group(max_names) { max_names >= 1 })
-      and every earlier in listed[..at] { earlier.name != parameter.name }
-  }
 }
 
 // Each message is under its own name, with its own values and fallback template, and there are no
@@ -400,16 +354,6 @@ spec fn has_messages(
     })
     and every name, _ in entries {
       any message in messages { message.name == name }
-    }
-}
-
-spec fn are_listed_in(parameters: Parameters, listed: [Parameter]) -> Bool {
-  (every parameter in listed { parameters.get(parameter.name) == parameter.kind })
-    and every name, _ in parameters {
-      any parameter in listed {
-        parameter.name == name
-          or (parameter.kind is :group(_) and is_number_of(parameter.name, name))
-      }
     }
 }
 

@@ -1,8 +1,9 @@
 // Following a problem's advice mustn't make a translation worse.
 
-import /phrasebook { Catalog, Parameter }
+import /phrasebook { Catalog }
 import /internal/fixtures { english, german, full_french, russian, mimi }
 import /internal/language { Definition, PluralRule }
+import /internal/parameter { Parameter }
 import /internal/review { Problem }
 import ./helpers { Sample, number_called, with_n, n_is, sent }
 

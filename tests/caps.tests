@@ -2,7 +2,7 @@
 
 import /internal/argument { Argument, BadArgument }
 import /internal/fixtures { german, russian }
-import /phrasebook { Parameter }
+import /internal/parameter { Parameter }
 import ./helpers { Sample, number_called, with_n, n_is, sent, explanations, refusal }
 
 const photos = `{n} new {n: one {photo} other {photos}}`

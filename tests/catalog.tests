@@ -1,9 +1,10 @@
 // Compares whole catalogs with a plain model: several messages and languages, either language as
 // the fallback, and good and bad translations in any order. The model calls none of the library.
 
-import /phrasebook { Catalog, Source, Message, Parameter, Translation }
+import /phrasebook { Catalog, Source, Message, Translation }
 import /internal/fixtures { english, zorvan, mimi, sample_arguments }
 import /internal/number { Decimals }
+import /internal/parameter { Parameter }
 import /internal/precision { Precision }
 import ./helpers { translation_of }
 

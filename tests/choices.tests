@@ -1,9 +1,10 @@
 // A translation has to choose by whatever the original's words vary with.
 
-import /phrasebook { Catalog, Parameter }
+import /phrasebook { Catalog }
 import /internal/argument { Argument, Person }
 import /internal/fixtures { english, german, french, russian, zorvan, mimi }
 import /internal/language { Definition }
+import /internal/parameter { Parameter }
 import ./helpers { Sample, number_called, sent }
 
 const japanese = Definition { ..mimi, tag: "ja" }

@@ -1,9 +1,9 @@
 // Compares the library with a plain model, on generated templates that have two groups. The model
 // knows only Zorvan, and calls none of the library.
 
-import /phrasebook { Parameter }
 import /internal/argument { Argument, Group, Person }
 import /internal/fixtures { zorvan }
+import /internal/parameter { Parameter }
 import ./helpers { Sample }
 
 table Name | max_names: Int {

@@ -1,10 +1,11 @@
 // Helpers for the tests that load a whole catalog.
 
-import /phrasebook { Catalog, Source, Message, Parameter, Translation }
+import /phrasebook { Catalog, Source, Message, Translation }
 import /internal/argument { Argument, Group, Person, Value }
 import /internal/fixtures { english }
 import /internal/language { Definition }
 import /internal/number { Decimals }
+import /internal/parameter { Parameter }
 import /internal/precision { Precision }
 import /internal/review { Problem }
 

@@ -1,9 +1,10 @@
 // The warning about a wording that stands for several numbers, and doesn't show which.
 
-import /phrasebook { Catalog, Parameter }
+import /phrasebook { Catalog }
 import /internal/argument { Argument, Person }
 import /internal/fixtures { english, german, french, full_french, russian, zorvan }
 import /internal/language { Definition, PluralRule }
+import /internal/parameter { Parameter }
 import ./helpers { Sample, number_called, with_n, n_is, with_likers, group_of, sent }
 
 const photos = `{n: one {a photo} other {{n} photos}}`

@@ -1,8 +1,8 @@
 // Compares the whole library with a plain model, on generated templates and values. The model knows
 // only Zorvan, uses integer arithmetic, and calls none of the library.
 
-import /phrasebook { Parameter }
 import /internal/fixtures { zorvan, parameters, sample_arguments }
+import /internal/parameter { Parameter }
 import /internal/precision { Precision }
 import ./helpers { Sample }
 

@@ -1,8 +1,8 @@
 // Whole messages in which several rules meet, with each problem's exact words, place and order.
 
-import /phrasebook { Parameter }
 import /internal/argument { Argument, Person }
 import /internal/fixtures { german, mimi, sample_arguments }
+import /internal/parameter { Parameter }
 import ./helpers { Sample, number_called, with_n, n_is, group_of, sent, explanations }
 
 const photos = `{n: one {a photo} other {{n} photos}}`
