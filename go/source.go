@@ -1,5 +1,7 @@
 // Package phrasebook checks translators' templates, and fills them with the right plural forms,
-// gendered wording and digit grouping. The rules are all in the Stet library that it wraps.
+// gendered wording and digit grouping. The Stet library that it wraps has nearly all of the rules. This
+// package adds the default minus sign, refuses an unknown Kind or a cap on anything but a number,
+// refuses a zero Value, and checks that the text that it passes on is UTF-8.
 package phrasebook
 
 import (
