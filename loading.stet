@@ -53,8 +53,8 @@ fn load_messages(
       refuse(e.explanation, message: name)
     }
 
-    if review(message.template, [], name, parameters, language, language, edit problems)
-        is some(parts) {
+    brief = Brief { message: name, parameters, language, original: none }
+    if review(message.template, brief, edit problems) is some(parts) {
       entries[name] = Entry { parameters, templates: Map.of_pairs([(fallback, parts)]) }
     }
   }
@@ -79,17 +79,9 @@ fn Catalog.add(edit self, translation: Translation) {
     return @leave_out(translation, "The message already has a template in this language.")
   }
 
-  original = entry.templates[@fallback]
-  fallback = @languages[@fallback]
-  parts = review(
-    translation.template,
-    original,
-    message,
-    entry.parameters,
-    language,
-    fallback,
-    edit @problems,
-  )
+  original = Original { parts: entry.templates[@fallback], language: @languages[@fallback] }
+  brief = Brief { message, parameters: entry.parameters, language, original }
+  parts = review(translation.template, brief, edit @problems)
 
   // A copy has none of the spare room that the parser's lists grew with.
   if parts is some(usable) { entry.templates[tag] = copy usable }

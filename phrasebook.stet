@@ -15,7 +15,7 @@ import ./internal/language { Definition, Language }
 import ./internal/parameter {
   Parameter, Parameters, load_parameters, are_listed_in, have_whole_groups,
 }
-import ./internal/review { Problem, review, usable }
+import ./internal/review { Problem, Brief, Original, review, usable }
 import ./internal/template { Part }
 
 pub data Source {

@@ -39,7 +39,7 @@ spec fn are_valid_messages(
 
 spec fn is_valid_message(message: Message, fallback: Language) -> Bool {
   load_parameters(message.parameters) returns parameters
-    and usable(message.template, [], parameters, fallback) is not none
+    and usable(message.template, none, parameters, fallback) is not none
 }
 
 // Each message is under its own name, with its own values and fallback template, and there are no
@@ -55,7 +55,7 @@ spec fn has_messages(
       entries.get(message.name) is some(entry)
         and are_listed_in(entry.parameters, message.parameters)
         and entry.templates.get(fallback)
-          == usable(message.template, [], entry.parameters, language)
+          == usable(message.template, none, entry.parameters, language)
     })
     and every name, _ in entries {
       any message in messages { message.name == name }

@@ -2,7 +2,7 @@
 
 import ./accounting { find_group_mistakes, accounts_for_groups }
 import ./agreement { find_missing_choices, has_needed_choices }
-import ./checking { find_mistakes, is_complete, is_correct }
+import ./checking { find_mistakes, is_correct }
 import ./language { Language }
 import ./parameter { Parameters }
 import ./template { Part, Mistake, parse, places_are_characters }
@@ -20,31 +20,32 @@ pub data Problem {
   is_warning: Bool = false,
 }
 
-// Returns the template's parts if it can be used, and adds what it finds to `problems`. `original`
-// is the template that this one translates, and is empty for the fallback language's own.
-pub fn review(
-  source: [u8],
-  original: [Part],
+// What a template is written for. Only a translation has an `original`.
+pub data Brief {
   message: Str,
-  parameters: Parameters,
-  language: Language,
-  fallback: Language,
-  edit problems: List<Problem>,
-) -> List<Part>? {
-  claim if result is some(parts) { is_complete(parts, parameters, language) }
-  claim problems.size >= (old problems).size
+  parameters: read Parameters,
+  language: read Language,
+  original: Original?,
+}
+
+// A message's template in the fallback language.
+pub data Original { parts: [Part], language: read Language }
+
+// Returns the template's parts if it can be used, and adds what it finds to `problems`.
+pub fn review(source: [u8], brief: Brief, edit problems: List<Problem>) -> List<Part>? {
+  claim result == usable(source, brief.original?.parts, brief.parameters, brief.language)
   claim if result is none { problems.size > (old problems).size }
-  claim result == usable(source, original, parameters, language)
 
   // Earlier problems stay, and the new ones say whose they are and whether the template is used.
   claim (old problems).is_prefix_of(problems)
   claim every problem in problems[(old problems).size..] {
-    problem.message == message
-      and problem.language == language.tag
+    problem.message == brief.message
+      and problem.language == brief.language.tag
       and problem.is_warning == (result is not none)
   }
 
-  origin = Problem { message, language: language.tag, explanation: "" }
+  (parameters, language) = (brief.parameters, brief.language)
+  origin = Problem { message: brief.message, language: language.tag, explanation: "" }
   text = source.utf8() else {
     problems.push(Problem { ..origin, explanation: "This isn't UTF-8. Save it in that encoding." })
     return none
@@ -55,8 +56,10 @@ pub fn review(
     return none
   }
 
+  // An empty original asks nothing of a template.
+  original = brief.original else Original { parts: [], language }
   mistakes = find_mistakes(parts, parameters, language)
-    + find_missing_choices(parts, original, parameters, language)
+    + find_missing_choices(parts, original.parts, parameters, language)
     + find_group_mistakes(parts, parameters, language)
   if not mistakes.is_empty() {
     proof places_are_characters(mistakes, parts, text)
@@ -64,7 +67,7 @@ pub fn review(
     return none
   }
 
-  warnings = find_warnings(parts, original, parameters, language, fallback)
+  warnings = find_warnings(parts, original.parts, parameters, language, original.language)
   problems.append(locate(warnings, text, Problem { ..origin, is_warning: true }))
   parts
 }
@@ -72,14 +75,14 @@ pub fn review(
 // A template's parts, if it has no mistakes.
 pub spec fn usable(
   source: [u8],
-  original: [Part],
+  original: [Part]?,
   parameters: Parameters,
   language: Language,
 ) -> List<Part>? {
   text = try source.utf8()
   if parse(text) returns parts
       and is_correct(parts, parameters, language)
-      and has_needed_choices(parts, original, parameters, language)
+      and has_needed_choices(parts, original else [], parameters, language)
       and accounts_for_groups(parts, parameters, language) {
     parts
   } else {

@@ -4,7 +4,8 @@ import ./fixtures { english, parameters }
 fn verdict(source: [u8]) -> (Bool, List<(Int, Int)>) {
   var problems = List<Problem>()
   language = Language.new(english)
-  parts = review(source, [], "hello", parameters, language, language, edit problems)
+  brief = Brief { message: "hello", parameters, language, original: none }
+  parts = review(source, brief, edit problems)
   expect problems.all(problem => problem.message == "hello" and problem.language == "en")
   problems.retain(problem => not problem.is_warning)
   (parts is not none, problems.map(problem => (problem.line, problem.column)))
