@@ -91,10 +91,10 @@ pub spec fn usable(
 }
 
 // Puts mistakes in reading order, and finds their lines and columns in one pass over the text.
-fn locate(mistakes: [Mistake], text: Str, origin: Problem) -> List<Problem> {
+fn locate(take mistakes: List<Mistake>, text: Str, origin: Problem) -> List<Problem> {
   proved require every mistake in mistakes { text.bytes.is_boundary(mistake.at) }
 
-  claim result.size == mistakes.size
+  claim result.size == (old mistakes).size
   claim every problem in result {
     problem.message == origin.message
       and problem.language == origin.language
@@ -102,10 +102,10 @@ fn locate(mistakes: [Mistake], text: Str, origin: Problem) -> List<Problem> {
   }
 
   var problems = List<Problem>(), line = 1, column = 1, done: Size = 0
-  in_order = mistakes.sorted_by(mistake => mistake.at)
-  prove every mistake in in_order { text.bytes.is_boundary(mistake.at) }
-  for index, mistake in in_order {
-    invariant done == if index == 0 { 0 } else { in_order[index - 1].at }
+  mistakes.sort_by(mistake => mistake.at)
+  prove every mistake in mistakes { text.bytes.is_boundary(mistake.at) }
+  for index, mistake in mistakes {
+    invariant done == if index == 0 { 0 } else { mistakes[index - 1].at }
     invariant line <= done + 1 and column <= done + 1
 
     passed = text.slice(done, mistake.at) else never
