@@ -1,4 +1,4 @@
-// The numbers and wordings that a reader can really get. Warnings take no notice of any others.
+// What a group's numbers can really be, so that no warning rests on a number that they can't.
 
 import ./examples { examples_of }
 import ./language { Language }
